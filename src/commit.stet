@@ -1,0 +1,31 @@
+// Committed transactions, and the order that settles which write to a record is the latest.
+import json { Json }
+import ./token { CommitId, Token }
+
+// Milliseconds on the simulated clock.
+pub type Time = Size
+
+// A deletion is a write like any other, so that an older write that arrives late can't undo it.
+pub type Value = text(Text) | deleted
+
+// Which commit this is, and when it was made.
+pub data Stamp { id: CommitId, time: Time }
+
+// - `session`: who made it.
+// - `needs`: all that the session had seen or written. No copy applies this commit before those.
+pub data Commit { stamp: Stamp, session: Text, needs: Token, writes: Map<Text, Value> }
+
+pub Commit is Json { is_saved = true }
+
+// Orders all commits in the same way on every copy. The id only breaks a tie.
+pub fn Stamp.is_later_than(self, other: Stamp) -> Bool {
+  if @time != other.time { return @time > other.time }
+  if @id.origin != other.id.origin { return @id.origin > other.id.origin }
+  @id.number > other.id.number
+}
+
+pub proof fn stamps_are_in_one_order(a: Stamp, b: Stamp, c: Stamp) {
+  claim if a.time > b.time { a.is_later_than(b) }
+  claim if a != b { a.is_later_than(b) != b.is_later_than(a) }
+  claim if a.is_later_than(b) and b.is_later_than(c) { a.is_later_than(c) }
+}

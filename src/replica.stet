@@ -1,0 +1,108 @@
+// What one copy shows: the commits that it has applied, and the records that they add up to.
+import ./commit { Commit, Stamp, Time, Value }
+import ./token { CommitId, CopyIndex, Token }
+
+// A record's value, and the commit that wrote it.
+pub data Version { stamp: Stamp, value: Value }
+
+pub type Replica {
+  pub readonly applied: Token,
+  pub readonly commits: Map<CommitId, Commit>,
+  pub readonly records: Map<Text, Version>,
+  pub readonly latest_time: Time,
+}
+  // The token says exactly which commits are here.
+  claim every id: CommitId { @applied.has(id) == @commits.has(id) }
+  claim every id, commit in @commits { commit.stamp.id == id and commit.stamp.time <= @latest_time }
+
+  // No commit is here without all that it depended on.
+  claim every _, commit in @commits { @applied.covers(commit.needs) }
+
+  // A commit shows whole: each record that it wrote has that write or a later one.
+  claim every _, commit in @commits {
+    every key, _ in commit.writes { @has_reached(key, commit.stamp) }
+  }
+
+  // Each record has a value that one of these commits wrote to it.
+  claim every key, version in @records {
+    @commits.get(version.stamp.id) is some(commit)
+      and commit.stamp == version.stamp
+      and commit.writes.get(key) == version.value
+  }
+
+// Says that the record has the write with this stamp, or a later one.
+pub spec fn Replica.has_reached(self, key: Str, stamp: Stamp) -> Bool {
+  @records.get(key) is some(version) and not stamp.is_later_than(version.stamp)
+}
+
+pub fn Replica.new() -> Replica {
+  Replica { applied: Token.empty(), commits: Map(), records: Map(), latest_time: 0 }
+}
+
+// Returns the id of the next commit from this origin.
+pub fn Replica.next_id(self, origin: CopyIndex) -> CommitId {
+  CommitId { origin, number: @applied.count(origin) + 1 }
+}
+
+// Returns whether the commit is its origin's next one, and all that it depends on is here.
+pub fn Replica.is_ready_for(self, commit: Commit) -> Bool {
+  commit.stamp.id.number - 1 == @applied.count(commit.stamp.id.origin)
+    and @applied.covers(commit.needs)
+}
+
+pub fn Replica.apply(edit self, take commit: Commit) {
+  proved require @is_ready_for(commit)
+
+  // This commit is added, and no other is added, changed or lost.
+  claim @commits.get((old commit).stamp.id) is some(added) and identical(added, old commit)
+  claim every id: CommitId {
+    id == (old commit).stamp.id or identical(@commits.get(id), (old self).commits.get(id))
+  }
+
+  keep_later_writes(edit @records, commit)
+  id = commit.stamp.id
+  @applied.include(id)
+  @latest_time = max(@latest_time, commit.stamp.time)
+  @commits[id] = commit
+}
+
+fn keep_later_writes(edit records: Map<Text, Version>, commit: Commit) {
+  claim every key: Text {
+    records.get(key) == version_after(commit, key, (old records).get(key))
+  }
+
+  for key, value in commit.writes {
+    if records.get(key) is some(current) and not commit.stamp.is_later_than(current.stamp) {
+      continue
+    }
+
+    records[key] = Version { stamp: commit.stamp, value }
+  }
+}
+
+spec fn version_after(commit: Commit, key: Str, before: Version?) -> Version? {
+  value = commit.writes.get(key) else return before
+  if before is some(current) and not commit.stamp.is_later_than(current.stamp) { return before }
+  Version { stamp: commit.stamp, value }
+}
+
+// Says that an id means the same commit on both copies, as it does if no id is ever used twice.
+pub spec fn agree(a: Replica, b: Replica) -> Bool {
+  every id, commit in a.commits { not b.commits.has(id) or identical(b.commits[id], commit) }
+}
+
+// A session's token has each commit that it made or read from. So whichever copy serves it next
+// shows each of that commit's writes, or a later one.
+pub proof fn never_goes_backward(first: Replica, next: Replica, token: Token, id: CommitId) {
+  require agree(first, next) and first.commits.has(id)
+  require token.has(id) and next.applied.covers(token)
+
+  claim every key, _ in first.commits[id].writes { next.has_reached(key, first.commits[id].stamp) }
+}
+
+// The order in which commits arrived makes no difference.
+pub proof fn copies_converge(a: Replica, b: Replica, key: Text) {
+  require agree(a, b) and a.applied.covers(b.applied) and b.applied.covers(a.applied)
+
+  claim a.records.get(key) == b.records.get(key)
+}
