@@ -1,0 +1,78 @@
+// A file of records that only grows. Each is one line: its CRC-32C in hex, a space and its text.
+//
+// A record is synced before the next is written, so a crash can only spoil the last line. A bad
+// line anywhere else is damage, and is never repaired.
+import crc
+import io
+
+const checksum_digits = 8
+
+pub data Damaged { file: Text, line: Int }
+
+pub Damaged is Shown {
+  fn text(self) -> LogLine { "{@file} is damaged at line {@line}" }
+}
+
+// Where a log's whole records end, and how many bytes of an unfinished one follow them.
+pub data Ending { size: Size, torn_bytes: Size }
+
+pub unique type LogFile { appender: io.Appender }
+
+pub fn line_of(record: Str) -> Text {
+  require not record.has('\n')
+
+  "{checksum(record)} {record}\n"
+}
+
+fn checksum(record: [u8]) -> Text { Int(crc.crc32c(0, record)).hex(checksum_digits) }
+
+// Takes a line without its newline, and returns none if its checksum is wrong.
+pub fn record_in(line: [u8]) -> [u8]? {
+  (sum, rest) = line.cut(' ')
+  record = try rest
+  if sum == checksum(record).bytes { record } else { none }
+}
+
+// Passes each record to `accept`, which returns false if it makes no sense. This changes nothing.
+pub fn replay(path: Path, accept: fn([u8]) -> Bool) -> Ending {
+  file = io.open(path)
+  size = file.size()
+  var reader = file.reader(max_bytes: size), at: Size = 0, line_number = 0
+  while reader.read_until('\n') is some(line) {
+    line_number += 1
+    end = at + line.size + 1
+    if end > size { break }  // Its newline wasn't written.
+
+    if record_in(line) is some(record) {
+      if not accept(record) { fail Damaged { file: file.name, line: line_number } }
+    } else {
+      if end == size { break }
+      fail Damaged { file: file.name, line: line_number }
+    }
+
+    at = end
+  }
+
+  Ending { size: at, torn_bytes: size - at }
+}
+
+// Opens a log that has been replayed, and cuts off its unfinished record.
+pub fn open(path: Path, ending: Ending) -> LogFile {
+  claim if succeeds { io.Appender.sync returned _ }
+
+  var appender = io.open_appender(path)
+  appender.cut_to(ending.size)
+
+  // A run that was killed may have left a record that reads back but isn't on the disk yet.
+  appender.sync()
+  LogFile { appender }
+}
+
+// Once this returns, the record survives a power cut.
+pub fn LogFile.append(edit self, record: Str) {
+  claim if succeeds { io.Appender.sync returned _ }
+  claim before io.Appender.sync(_) { io.Appender.add returned _ }
+
+  @appender.add(line_of(record))
+  @appender.sync()
+}
