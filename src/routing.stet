@@ -1,0 +1,56 @@
+// Chooses the copy that serves a session, or else whether the session waits or is declined.
+import ./commit { Time }
+import ./token { CopyIndex, Token }
+
+// The copies that a transaction may use. With `prefer`, another will do.
+pub type Placement = anywhere | prefer(CopyIndex) | only(CopyIndex)
+
+// What's known of a copy. One that's up says what it has applied.
+pub type Status = up(applied: Token) | down
+
+pub type Decision = serve(CopyIndex) | wait | decline
+
+pub fn Placement.allows(self, index: CopyIndex) -> Bool {
+  if self is :only(required) { index == required } else { true }
+}
+
+pub fn Status.can_serve(self, token: Token) -> Bool {
+  self is :up(applied) and applied.covers(token)
+}
+
+// `statuses` has an item for each copy, and the session gives up at `deadline`.
+pub fn decide(
+  statuses: [Status],
+  token: Token,
+  placement: Placement,
+  now: Time,
+  deadline: Time,
+) -> Decision {
+  require if placement is :prefer(index) | :only(index) { index < statuses.size }
+
+  // A session is never served by a copy that's down, that's behind it or that it ruled out.
+  claim if result is :serve(index) {
+    index < statuses.size and statuses[index] is :up(applied) and applied.covers(token)
+  }
+
+  claim if result is :serve(index) and placement is :only(required) { index == required }
+
+  // It gets the copy that it prefers if that will do, and is never refused one that would.
+  claim if placement is :prefer(index) and statuses[index].can_serve(token) {
+    result == :serve(index)
+  }
+
+  claim if result is not :serve(_) {
+    every index, status in statuses { not (placement.allows(index) and status.can_serve(token)) }
+  }
+
+  // It waits until its deadline, and no longer.
+  claim if result is not :serve(_) { (result is :wait) == (now < deadline) }
+
+  if placement is :prefer(index) and statuses[index].can_serve(token) { return :serve(index) }
+  for index, status in statuses {
+    if placement.allows(index) and status.can_serve(token) { return :serve(index) }
+  }
+
+  if now < deadline { :wait } else { :decline }
+}
