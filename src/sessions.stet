@@ -1,0 +1,58 @@
+// Each session's token, and the log that keeps them from one run to the next.
+import json { Json }
+import ./log_file { Ending, LogFile }
+import ./token { Token }
+
+// A line of the log. A session's token is the merge of all that have its name.
+data Entry { session: Text, token: Token }
+
+Entry is Json { is_saved = true }
+
+pub type Tokens { pub readonly by_session: Map<Text, Token> }
+
+pub unique type Sessions { pub readonly tokens: Tokens, log: LogFile }
+
+// What the log holds.
+pub data Recovered { tokens: Tokens, ending: Ending }
+
+// A session that's new has seen nothing.
+pub fn Tokens.of(self, session: Str) -> Token {
+  if @by_session.get(session) is some(token) { token } else { Token.empty() }
+}
+
+// This is the only way to change a token, so none ever loses a commit.
+pub fn Tokens.add(edit self, session: Str, seen: Token) {
+  claim @of(session).covers(seen)
+  claim every name: Text { @of(name).covers((old self).of(name)) }
+
+  merged = @of(session).merged(seen)
+  @by_session[session] = merged
+}
+
+// Reads the log, without changing the file.
+pub fn recover(path: Path, copy_count: Size) -> Recovered {
+  var tokens = Tokens { by_session: Map() }
+  ending = log_file.replay(path, record => {
+    entry = json.decode_saved<Entry>(record) catch _ { return false }
+    if entry.token.beyond(Token.empty()).any(id => id.origin >= copy_count) { return false }
+    tokens.add(entry.session, entry.token)
+    true
+  })
+
+  Recovered { tokens, ending }
+}
+
+pub fn start(path: Path, take recovered: Recovered) -> Sessions {
+  Sessions { log: log_file.open(path, recovered.ending), tokens: take recovered.tokens }
+}
+
+// Adds to a session's token. Call this before showing the session what it has seen.
+pub fn Sessions.record(edit self, session: Str, seen: Token) {
+  claim if succeeds { @tokens.of(session).covers(seen) }
+  claim every name: Text { @tokens.of(name).covers((old @tokens).of(name)) }
+  claim before Tokens.add(_, _, _) { LogFile.append returned _ }
+
+  if @tokens.of(session).covers(seen) { return }
+  @log.append(json.encode(Entry { session, token: seen }))
+  @tokens.add(session, seen)
+}
