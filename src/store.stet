@@ -5,12 +5,49 @@
 import error
 import io
 import json
+import ./commit { Time }
 import ./copies { Copies }
-import ./log_file
+import ./log_file { Damaged }
+import ./node { Node }
+import ./replica { Replica }
+import ./routing { Status }
+import ./sessions { Sessions }
+import ./token { CommitId, CopyIndex, Token }
+import ./transaction { Outcome, Transaction }
+
+// An open store, which other runs wait for.
+// - `nodes`: one for each copy, or none if it's down.
+// - `made`: every commit that any copy has made.
+// - `repairs`: what opening the store dropped, for the transcript.
+pub unique type Store {
+  folder: Path,
+  lock: io.Lock,
+  pub readonly copies: Copies,
+  pub readonly nodes: List<Node?>,
+  pub readonly sessions: Sessions,
+  pub readonly made: Token,
+  pub readonly repairs: List<Repair>,
+}
+
+// A log's last record was unfinished, and was cut off.
+pub data Repair { file: Text, torn_bytes: Size }
+
+// A copy's log lacks a commit that it made. If it went on, it would give that id to another commit.
+pub data LostCommit { file: Text, commit: Text, known_to: Text }
+
+pub LostCommit is Shown {
+  fn text(self) -> LogLine {
+    "{@file} has lost the commit {@commit}, which {@known_to} has seen. Was it cut short or replaced?"
+  }
+}
+
+const sessions_file = "sessions.log"
+
+fn copy_file(name: Str) -> Text { "copy-{name}.log" }
 
 fn copies_path(folder: Path) -> Path { "{folder}/copies" }
-fn sessions_path(folder: Path) -> Path { "{folder}/sessions.log" }
-fn copy_path(folder: Path, name: Str) -> Path { "{folder}/copy-{name}.log" }
+fn sessions_path(folder: Path) -> Path { "{folder}/{sessions_file}" }
+fn copy_path(folder: Path, name: Str) -> Path { "{folder}/{copy_file(name)}" }
 
 // Makes an empty store. It's safe to run this again if it was interrupted.
 pub fn create(folder: Path, copies: Copies) {
@@ -28,4 +65,99 @@ pub fn create(folder: Path, copies: Copies) {
 fn create_log(path: Path) {
   file = io.open_to_write(path)
   if file.size() > 0 { fail file.error(:exists) }
+}
+
+pub fn read_copies(folder: Path) -> Copies {
+  var found: Copies? = none
+  _ = log_file.replay(copies_path(folder), record => {
+    found = json.decode_saved<Copies>(record) catch _ { return false }
+    true
+  })
+
+  found else fail Damaged { file: "copies", line: 1 }
+}
+
+// Starts every copy from its log. No file is changed until all are known to agree.
+pub fn open(folder: Path) -> Store {
+  lock = io.lock("{folder}/")
+  copies = read_copies(folder)
+  logs = copies.names.map(name => node.recover(copy_path(folder, name), copies.names.size))
+  saved = sessions.recover(sessions_path(folder), copies.names.size)
+
+  var made = Token.empty()
+  for origin, log in logs {
+    count = log.replica.applied.count(origin)
+    if count > 0 { made.include(CommitId { origin, number: count }) }
+  }
+
+  for index, log in logs {
+    for id, commit in log.replica.commits {
+      if logs[id.origin].replica.commits.get(id) != commit {
+        fail lost_commit(copies, id, copies.names[index])
+      }
+    }
+  }
+
+  for session, token in saved.tokens.by_session {
+    if token.beyond(made).first() is some(id) { fail lost_commit(copies, id, session) }
+  }
+
+  var repairs = List<Repair>(), nodes = List<Node?>()
+  for index, log in take logs {
+    name = copies.names[index]
+    repairs.push(Repair { file: copy_file(name), torn_bytes: log.ending.torn_bytes })
+    nodes.push(node.start(copy_path(folder, name), log))
+  }
+
+  repairs.push(Repair { file: sessions_file, torn_bytes: saved.ending.torn_bytes })
+  repairs.retain(repair => repair.torn_bytes > 0)
+
+  var started = sessions.start(sessions_path(folder), saved)
+  for origin, running in nodes {
+    if running is some(up) { credit_authors(edit started, up.replica, origin) }
+  }
+
+  Store { folder, lock, copies, nodes, sessions: started, made, repairs }
+}
+
+fn lost_commit(copies: Copies, id: CommitId, known_to: Str) -> LostCommit {
+  LostCommit { file: copy_file(copies.names[id.origin]), commit: copies.id_text(id), known_to }
+}
+
+// A crash can come between saving a commit and saving its session's token. The session was never
+// told, but the write is its own, so it has to see it.
+fn credit_authors(edit authors: Sessions, replica: Replica, origin: CopyIndex) {
+  for id, commit in replica.commits {
+    if id.origin != origin or authors.tokens.of(commit.session).has(id) { continue }
+    var seen = copy commit.needs
+    seen.include(id)
+    authors.record(commit.session, seen)
+  }
+}
+
+pub fn Store.statuses(self) -> List<Status> {
+  @nodes.map(running => if running is some(up) { Status.up(up.replica.applied) } else { :down })
+}
+
+// Runs a transaction at a copy. Once this returns, its commit and the session's token are on disk.
+pub fn Store.execute(edit self, transaction: Transaction, index: CopyIndex, now: Time) -> Outcome {
+  proved require index < @nodes.size
+    and @nodes[index] is some(up)
+    and up.replica.applied.covers(@sessions.tokens.of(transaction.session))
+
+  // The session's token keeps what this transaction read and wrote.
+  claim if succeeds {
+    @sessions.tokens.of(transaction.session).covers(result.token)
+  }
+
+  edit chosen = @nodes[index] else panic("the chosen copy is up")
+  token = @sessions.tokens.of(transaction.session)
+  outcome = transaction.run(token, chosen.replica, index, now)
+  if outcome.commit is some(commit) {
+    chosen.apply(commit)
+    @made.include(commit.stamp.id)
+  }
+
+  @sessions.record(transaction.session, outcome.token)
+  outcome
 }

@@ -1,0 +1,57 @@
+import system { FakeDisk }
+import ./transaction { Operation }
+
+with Fs, Disk, FileInfo, FileControl = FakeDisk.new()
+
+const east = 0
+const first_commit = CommitId { origin: east, number: 1 }
+
+// Makes a store in which ann has committed one write at east.
+fn create_with_plan(folder: Path, plan: Str) {
+  create(folder, Copies { names: ["east", "west"] })
+  var store = open(folder)
+  operations: List<Operation> = [:write("plan", :text(plan))]
+  _ = store.execute(Transaction { session: "ann", operations }, east, 1)
+}
+
+test "a commit and its session's token survive a power cut" {
+  create_with_plan("db", "gold")
+  Disk.restart(each(0..10))
+
+  store = open("db")
+  token = store.sessions.tokens.of("ann")
+  expect token.has(first_commit) and store.made == token
+  expect store.statuses() == [:up(token), :up(Token.empty())]
+  expect store.repairs.is_empty()
+}
+
+test "a session gets back a commit whose token a crash tore" {
+  create_with_plan("db", "gold")
+  Fs.files["db/sessions.log"].truncate(20)
+
+  store = open("db")
+  expect store.sessions.tokens.of("ann").has(first_commit)
+  expect store.repairs == [Repair { file: "sessions.log", torn_bytes: 20 }]
+}
+
+test "a log that has lost a commit which a session saw is refused, and left as it is" {
+  create_with_plan("db", "gold")
+  size = each(0, 20)
+  Fs.files["db/copy-east.log"].truncate(size)
+
+  expect open("db") fails LostCommit { file: "copy-east.log", commit: "east:1", known_to: "ann" }
+  expect io.read("db/copy-east.log").size == size
+}
+
+test "two logs that give one id to different commits are refused" {
+  create_with_plan("db", "gold")
+  create_with_plan("other", "basic")
+  io.copy_file("other/copy-east.log", "db/copy-west.log")
+  expect open("db") fails LostCommit { commit: "east:1", known_to: "west", .. }
+}
+
+test "a list of copies that was edited is refused" {
+  create_with_plan("db", "gold")
+  io.save("db/copies", io.read_text("db/copies").replace(`"east","west"`, `"west","east"`))
+  expect open("db") fails Damaged { line: 1, .. }
+}
