@@ -1,0 +1,143 @@
+// Reads a script, which has one step on each line. README.md describes the steps.
+import json
+import scan { Scanner }
+import ./copies { Copies, name_chars }
+import ./routing { Placement }
+import ./token { CopyIndex }
+import ./transaction { Operation, Transaction }
+
+// A length of time in a script. It's bounded so that no script can use up the store's clock.
+pub type Milliseconds = u32
+
+const default_patience: Milliseconds = 1000
+
+// `patience` is how long the session will wait for a copy that has caught up.
+pub data Request { transaction: Transaction, placement: Placement, patience: Milliseconds }
+
+pub type Step = request(Request)
+
+pub data Line { source: Str, step: Step }
+
+pub data Mistake { line: Int, column: Int, message: Text }
+
+// What a key or a value may have without quotes.
+const word_chars = ascii_set_where(c => c is '!'..='~' and c is not '"' | ';')
+const quote_or_escape = ascii_set("\"\\")
+
+pub fn parse(text: Str, copies: Copies) -> List<Line> {
+  var lines = List<Line>()
+  for index, source in text.lines() {
+    var input = scan.new(source, scan.Comments { line: "#" })
+    if input.skip_to_token() is none { continue }
+
+    step = read_line(edit input, copies) catch e {
+      fail Mistake { line: index + 1, column: e.column, message: e.message }
+    }
+
+    lines.push(Line { source: source.trim(), step })
+  }
+
+  lines
+}
+
+// Spells a key so that a script could use it.
+pub fn spell(key: Str) -> Text {
+  is_word = not key.is_empty() and key[0] != '#' and key.bytes.all(c => word_chars.has(c))
+  if is_word { key } else { json.quote(key) }
+}
+
+fn read_line(edit input: Scanner, copies: Copies) -> Step {
+  step = Step.request(read_request(edit input, copies))
+  if input.skip_to_token() is not none { fail input.error("expected the end of the line") }
+  step
+}
+
+fn read_request(edit input: Scanner, copies: Copies) -> Request {
+  session = read_session(edit input)
+  placement: Placement = if input.eat_keyword("at", name_chars) {
+    :prefer(read_copy(edit input, copies))
+  } else if input.eat_keyword("only", name_chars) {
+    :only(read_copy(edit input, copies))
+  } else {
+    :anywhere
+  }
+
+  has_patience = input.eat_keyword("wait", name_chars)
+  patience = if has_patience { read_duration(edit input) } else { default_patience }
+  if not input.eat_token(":") {
+    fail input.error("expected a colon, as in ann at east: get plan")
+  }
+
+  var operations: List<Operation> = [read_operation(edit input)]
+  while input.eat_token(";") { operations.push(read_operation(edit input)) }
+  Request { transaction: Transaction { session, operations }, placement, patience }
+}
+
+fn read_operation(edit input: Scanner) -> Operation {
+  if input.eat_keyword("get", word_chars) { return :get(read_text(edit input, "a key")) }
+  if input.eat_keyword("delete", word_chars) {
+    return :write(read_text(edit input, "a key"), :deleted)
+  }
+
+  if not input.eat_keyword("set", word_chars) { fail input.error("expected get, set or delete") }
+
+  key = read_text(edit input, "a key")
+  :write(key, :text(read_text(edit input, "a value")))
+}
+
+// Reads a plain word, or a string in quotes with JSON's escapes.
+fn read_text(edit input: Scanner, what: Str) -> Text {
+  start = next_offset(edit input)
+  if not input.eat("\"") {
+    word: Text = input.eat_while(word_chars)
+    if input.peek_byte() is some(next) and next != ';' and not next.is_space() {
+      fail input.error_at(start, "{what} with this character needs quotes")
+    }
+
+    if word.is_empty() { fail input.error("expected {what}") }
+    return word
+  }
+
+  loop {
+    _ = input.eat_until_one_of(quote_or_escape)
+    if input.eat("\"") { break }
+    if input.is_at_end() { fail input.error_at(start, "this quote is never closed") }
+    _ = input.eat("\\\"") or input.eat("\\\\") or input.eat("\\")
+  }
+
+  json.try_decode<Text>(input.text_since(start))
+    else fail input.error_at(start, "this string has a bad escape or a control character")
+}
+
+fn read_session(edit input: Scanner) -> Text {
+  name: Text = input.eat_word(name_chars)
+  if name.is_empty() {
+    fail input.error("expected a session's name, made of a to z, digits, - and _")
+  }
+
+  name
+}
+
+fn read_copy(edit input: Scanner, copies: Copies) -> CopyIndex {
+  start = next_offset(edit input)
+  copies.index_of(input.eat_word(name_chars))
+    else fail input.error_at(start, "expected one of the copies: {copies.names.join(", ")}")
+}
+
+fn read_duration(edit input: Scanner) -> Milliseconds {
+  start = next_offset(edit input)
+  milliseconds_in(input.eat_word(name_chars))
+    else fail input.error_at(start, "expected a time such as 50ms or 2s, up to {u32.max_value()}ms")
+}
+
+fn milliseconds_in(word: Str) -> Milliseconds? {
+  if word.strip_suffix("ms") is some(digits) { return u32.of(try digits.to_u64()) }
+  seconds = try u32.of(try (try word.strip_suffix("s")).to_u64())
+  u32.of(Int(seconds) * 1000)
+}
+
+// Returns where the next token starts.
+fn next_offset(edit input: Scanner) -> Size {
+  _ = input.skip_to_token()
+  input.offset()
+}

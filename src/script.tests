@@ -1,0 +1,64 @@
+const east_and_west = Copies { names: ["east", "west"] }
+
+fn step_of(line: Str) -> Step { parse(line, east_and_west)[0].step }
+
+fn request_of(line: Str) -> Request {
+  :request(request) = step_of(line)
+  request
+}
+
+fn mistake_in(text: Str) -> Text {
+  _ = parse(text, east_and_west) catch e { return "{e.line}:{e.column} {e.message}" }
+  "none"
+}
+
+test "a transaction names its session, and may name a copy and how long it waits" {
+  expect request_of("ann: get plan; set plan gold;delete offer") == Request {
+    transaction: Transaction {
+      session: "ann",
+      operations: [:get("plan"), :write("plan", :text("gold")), :write("offer", :deleted)],
+    },
+    placement: :anywhere,
+    patience: 1000,
+  }
+
+  expect request_of("ann at west: get plan").placement == :prefer(1)
+  expect request_of("ann only east wait 2s: get a")
+    is Request { placement: :only(0), patience: 2000, .. }
+  expect request_of("ann wait 4294967295ms: get plan").patience == 4294967295
+}
+
+test "blank lines and comments are skipped" {
+  lines = parse("# a comment\r\n\r\n  ann: set room 1#2  # another\r\n", east_and_west)
+  expect lines.size == 1 and lines[0].step == step_of(`ann: set room "1#2"`)
+}
+
+test "any key and value can be written in a script" (key: Text, value: Text) {
+  request = request_of("ann: set {spell(key)} {spell(value)}; get {json.quote(key)}")
+  expect request.transaction.operations == [:write(key, :text(value)), :get(key)]
+}
+
+test "a mistake is reported with its place" {
+  expect mistake_in("\nann at south: get plan") == "2:8 expected one of the copies: east, west"
+  expect mistake_in("ann get plan") == "1:5 expected a colon, as in ann at east: get plan"
+  expect mistake_in("Ann: get a")
+    == "1:1 expected a session's name, made of a to z, digits, - and _"
+  expect mistake_in("ann: get plan;") == "1:15 expected get, set or delete"
+  expect mistake_in("ann: set plan") == "1:14 expected a value"
+  expect mistake_in("ann: set plan Gold Plus") == "1:20 expected the end of the line"
+  expect mistake_in("ann: set plan Café") == "1:15 a value with this character needs quotes"
+  expect mistake_in(`ann: get "plan\"`) == "1:10 this quote is never closed"
+  expect mistake_in(`ann: get "\q"`) == "1:10 this string has a bad escape or a control character"
+}
+
+test "a time needs a unit, and has to be in range" {
+  time = each("5", "ms", "-1ms", "4294967296ms", "4294968s", "99999999999999999999s")
+  expect mistake_in("ann wait {time}: get plan")
+    == "1:10 expected a time such as 50ms or 2s, up to 4294967295ms"
+}
+
+test "a damaged line is refused or read, and never panics" (position: u8, junk: Text) {
+  line = `ann only east wait 20ms: get plan; set "a\"b" "c\\"; delete d # e`
+  at = Int(position) % line.size
+  _ = mistake_in(line[..at] + junk + each("", line[at..]))
+}
