@@ -1,25 +1,51 @@
 // The command line of neverold, a replicated record store that never shows a session an old record.
 import cli
+import error
 import io
+import system
 import ./copies { Copies, Names }
+import ./engine
+import ./script
 import ./store
 
 // A replicated record store that serves each session only from copies that have caught up with it.
 type Command =
   | init(store: cli.File, copies: Names)  // make a store in a folder, with these copies
+  // play a script, or standard input, and explain each step
+  | run(store: cli.File, script: cli.File?)
 
 Command is cli.Cli
 
 const store_failed: u8 = 1
+const bad_input: u8 = 2
 
 fn init(folder: Path, take names: Names) -> u8 {
   store.create(folder, Copies { names }) catch e { return io.report(store_failed, "neverold: {e}") }
   0
 }
 
+// The whole script is checked before any of it runs, so a mistake in it changes nothing.
+fn run(folder: Path, script_path: Path?) -> u8 {
+  copies = store.read_copies(folder) catch e { return io.report(store_failed, "neverold: {e}") }
+  text = read_script(script_path) catch e { return io.report(bad_input, "neverold: {e}") }
+  lines = script.parse(text, copies) catch e {
+    message = system.unquoted_line(e.message)
+    return io.report(bad_input, "neverold: line {e.line}, column {e.column}: {message}")
+  }
+
+  engine.play(store.open(folder), lines) catch e { return io.report(store_failed, "neverold: {e}") }
+  0
+}
+
+fn read_script(path: Path?) -> Text {
+  reader = io.reader_or_stdin(path)
+  reader.read_all().into_text() else fail error.other("the script isn't UTF-8")
+}
+
 fn main() -> u8 {
   command = cli.read<Command>("neverold") catch e { return cli.report(e) }
   match command {
     :init(folder, names) => init(folder.path(), names)
+    :run(folder, file) => run(folder.path(), file?.path())
   }
 }

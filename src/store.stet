@@ -135,6 +135,11 @@ fn credit_authors(edit authors: Sessions, replica: Replica, origin: CopyIndex) {
   }
 }
 
+// Returns the time of the latest commit on any copy that's up, or 0 if there's none.
+pub fn Store.latest_time(self) -> Time {
+  @nodes.filter_map(running => running?.replica.latest_time).max() else 0
+}
+
 pub fn Store.statuses(self) -> List<Status> {
   @nodes.map(running => if running is some(up) { Status.up(up.replica.applied) } else { :down })
 }

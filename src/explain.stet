@@ -1,0 +1,54 @@
+// The transcript's longer explanations.
+import json
+import ./commit { Value }
+import ./copies { Copies }
+import ./routing { Decision, Placement, Status }
+import ./script
+import ./token { CopyIndex, Token }
+import ./transaction { Reading }
+
+// Says what's wrong with each copy that was tried before the decision was reached.
+pub fn passed_over(
+  copies: Copies,
+  statuses: [Status],
+  token: Token,
+  placement: Placement,
+  decision: Decision,
+) -> List<Text> {
+  var reasons = List<Text>()
+  for index in order_tried(placement, statuses.size) {
+    if decision == :serve(index) { break }
+    name = copies.names[index]
+    reasons.push(match statuses[index] {
+      :down => "{name} is down"
+      :up(applied) => "{name} is behind: it lacks {copies.ids_text(token.beyond(applied))}"
+    })
+  }
+
+  reasons
+}
+
+fn order_tried(placement: Placement, copy_count: Size) -> List<CopyIndex> {
+  every_copy = List.filled_by(copy_count, index => CopyIndex(index))
+  match placement {
+    :anywhere => every_copy
+    :prefer(first) => every_copy.sorted_by(index => index != first)
+    :only(index) => [index]
+  }
+}
+
+pub fn reading(copies: Copies, result: Reading) -> Text {
+  key = script.spell(result.key)
+  match result.found {
+    :nothing => "{key} is not set"
+    :stored(version) => "{key} is {value(version.value)}, from {copies.id_text(version.stamp.id)}"
+    :own(written) => "{key} is {value(written)}, from this transaction"
+  }
+}
+
+fn value(written: Value) -> Text {
+  match written {
+    :text(text) => json.quote(text)
+    :deleted => "deleted"
+  }
+}
