@@ -2,7 +2,7 @@ import io
 import system { FakeDisk }
 import ./commit { Stamp, Value }
 import ./log_file { Damaged }
-import ./token { CommitId, CopyIndex, Token }
+import ./token { CopyIndex, Token }
 
 with Fs, Disk, FileInfo, FileControl = FakeDisk.new()
 
@@ -19,7 +19,7 @@ fn commit_of(origin: CopyIndex, number: Int, take plan: Value = :text("gold")) -
 
 fn new_node() -> Node {
   io.save("log", "")
-  start("log", recover("log", copy_count))
+  start("log", copy_count, recover("log", copy_count))
 }
 
 test "a copy comes back from a power cut as it was" (plans: [Value; 3]) {
@@ -48,4 +48,44 @@ test "a log is damaged if it repeats a commit, skips one or has one from no copy
     [commit_of(0, 1), second].map(commit => log_file.line_of(json.encode(commit))).join(""),
   )
   expect recover("log", copy_count) fails Damaged { line: 2, .. }
+}
+
+// Two origins take turns, and each commit depends on the one before it.
+fn chain() -> List<Commit> {
+  var commits: List<Commit> = [commit_of(1, 1), commit_of(0, 1), commit_of(1, 2), commit_of(0, 2)]
+  for index in 1..commits.size {
+    cause = commits[index - 1].stamp.id
+    commits[index].needs.include(cause)
+  }
+
+  commits
+}
+
+test "commits are held back, out of sight, until the first arrives" {
+  var node = new_node()
+  commits = chain()
+  ids = commits.map(commit => commit.stamp.id)
+  expect node.receive(commits[3]) == :held([ids[1], ids[2]])
+  expect node.receive(commits[1]) == :held([ids[0]])
+  expect node.receive(commits[2]) == :held([ids[1], ids[0]])
+  expect node.receive(commits[2]) == :repeat
+  expect node.replica.records.is_empty() and io.read("log").is_empty()
+
+  expect node.receive(commits[0]) == :applied(ids[1..])
+  expect node.receive(commits[2]) == :repeat
+  expect node.held.is_empty() and recover("log", copy_count).replica == node.replica
+}
+
+type Position = Int where 0 <= it < 4
+
+test "a commit is applied as soon as it and all its causes have arrived" (order: List<Position>) {
+  var node = new_node(), arrived = [false; 4]
+  commits = chain()
+  for position in order {
+    _ = node.receive(commits[position])
+    arrived[position] = true
+    for index, commit in commits {
+      expect node.replica.applied.has(commit.stamp.id) == not arrived[..index + 1].has(false)
+    }
+  }
 }

@@ -50,6 +50,17 @@ pub fn Replica.is_ready_for(self, commit: Commit) -> Bool {
     and @applied.covers(commit.needs)
 }
 
+// Returns the latest commit from each origin that has to be applied here before this one.
+pub fn Replica.lacks_for(self, commit: Commit) -> List<CommitId> {
+  CommitId { origin, number } = commit.stamp.id
+  var prerequisites = copy commit.needs
+  if number > 1 {
+    prerequisites.include(CommitId { origin, number: number - 1 })
+  }
+
+  prerequisites.beyond(@applied)
+}
+
 pub fn Replica.apply(edit self, take commit: Commit) {
   proved require @is_ready_for(commit)
 

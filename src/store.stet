@@ -106,7 +106,7 @@ pub fn open(folder: Path) -> Store {
   for index, log in take logs {
     name = copies.names[index]
     repairs.push(Repair { file: copy_file(name), torn_bytes: log.ending.torn_bytes })
-    nodes.push(node.start(copy_path(folder, name), log))
+    nodes.push(node.start(copy_path(folder, name), copies.names.size, log))
   }
 
   repairs.push(Repair { file: sessions_file, torn_bytes: saved.ending.torn_bytes })
