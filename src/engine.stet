@@ -1,37 +1,109 @@
 // Plays a script against a store, on a simulated clock, and prints the transcript.
 import ./commit { Time }
 import ./explain
+import ./network { Link, Message, Network }
 import ./routing
-import ./script { Line, Request }
+import ./script { Line, Request, Step }
 import ./store { Store }
-import ./token { Token }
+import ./token { CommitId, CopyIndex, Token }
 import ./transaction { Outcome }
 
 const time_digits = 6
 
-unique type Engine { store: Store, now: Time }
+unique type Engine { store: Store, network: Network, now: Time }
 
 pub fn play(take opened: Store, lines: [Line]) {
-  var engine = Engine { now: opened.latest_time(), store: opened }
+  var engine = Engine { now: opened.latest_time(), store: opened, network: Network() }
   for repair in engine.store.repairs {
     size = repair.torn_bytes.with_noun("byte", "bytes")
     engine.say("dropped an unfinished record of {size} from {repair.file}")
   }
 
+  // The last run may have ended with commits still on their way.
+  for from in 0..engine.copy_count() {
+    for to in 0..engine.copy_count() { engine.send_missing(from, to) }
+  }
+
   for line in lines {
     Console.print("> {line.source}")
-    match line.step {
-      :request(request) => engine.route(request)
-    }
+    engine.take_step(line.step)
+    engine.advance_to(engine.now)  // A link may have no delay.
   }
 }
+
+fn Engine.take_step(edit self, step: Step) {
+  match step {
+    :request(request) => @route(request)
+    :delay(link, delay) => @network.set_delay(link, delay)
+    :wait(duration) => @advance_to(@now + duration)
+    :settle => while @network.next_due() is some(due) { @advance_to(due) }
+  }
+}
+
+fn Engine.copy_count(self) -> Size { @store.copies.names.size }
+fn Engine.name(self, index: CopyIndex) -> Str { @store.copies.names[index] }
 
 fn Engine.say(self, text: Str) {
   time = "{@now}"
   Console.print("{time.pad_start(time_digits)}ms  {text}")
 }
 
-fn Engine.advance_to(edit self, time: Time) { @now = time }
+// Lets time pass, and delivers each commit that falls due.
+fn Engine.advance_to(edit self, time: Time) {
+  while @network.take_due(time) is some(message) {
+    @now = message.due
+    @deliver(message)
+  }
+
+  @now = time
+}
+
+fn Engine.deliver(edit self, message: Message) {
+  arrival = @store.deliver(message.id, message.to)
+  copies = @store.copies
+  (receiver, id) = (@name(message.to), copies.id_text(message.id))
+  match arrival {
+    :repeat => @say("{receiver} ignores {id}, which it already has")
+    :held(lacks) => @say("{receiver} holds back {id}: it lacks {copies.ids_text(lacks)}")
+    :applied(released) => {
+      @say("{receiver} applies {id}")
+      for next in released {
+        @say("{receiver} applies {copies.id_text(next)}, which it held back")
+      }
+    }
+  }
+}
+
+// Sends a new commit from its origin to every other copy.
+fn Engine.broadcast(edit self, id: CommitId) {
+  var fates = List<Text>()
+  for to in 0..@copy_count() {
+    if to == id.origin { continue }
+    @network.send(id, to, @now)
+    fates.push("{@name(to)} gets it at {@network.due(Link(id.origin, to), @now)}ms")
+  }
+
+  if not fates.is_empty() {
+    @say("{@store.copies.id_text(id)} is sent out: {fates.join(", ")}")
+  }
+}
+
+// Sends one copy the commits that another has made and that it hasn't applied.
+fn Engine.send_missing(edit self, from: CopyIndex, to: CopyIndex) {
+  receiver = @store.nodes[to] else return
+  first = receiver.replica.next_id(from)
+  last_number = @store.made.count(from)
+  if first.number > last_number { return }
+
+  for number in first.number..=last_number {
+    @network.send(CommitId { origin: from, number }, to, @now)
+  }
+
+  ids = explain.run_of_ids(@store.copies, first, last_number)
+  @say(
+    "{@name(to)} lacks {ids}, which {@name(from)} sends again, due at {@network.due(Link(from, to), @now)}ms"
+  )
+}
 
 fn Engine.route(edit self, request: Request) {
   // Each transaction takes a millisecond, so a write that's later in the script is the later write.
@@ -56,15 +128,17 @@ fn Engine.route(edit self, request: Request) {
 
     match decision {
       :serve(index) => {
-        @say("{@store.copies.names[index]} has caught up with {session}, and serves it")
+        @say("{@name(index)} has caught up with {session}, and serves it")
         outcome = @store.execute(request.transaction, index, @now)
-        return @report(session, token, outcome)
+        @report(session, token, outcome)
+        if outcome.commit is some(commit) { @broadcast(commit.stamp.id) }
+        return
       }
       :decline => return @say("{session} is declined, and nothing was read or written")
       :wait => {
         if not is_waiting { @say("{session} waits, until {deadline}ms at the latest") }
         is_waiting = true
-        @advance_to(deadline)
+        @advance_to(min(@network.next_due() else deadline, deadline))
       }
     }
   }

@@ -4,7 +4,7 @@ import ./commit { Value }
 import ./copies { Copies }
 import ./routing { Decision, Placement, Status }
 import ./script
-import ./token { CopyIndex, Token }
+import ./token { CommitId, CommitNumber, CopyIndex, Token }
 import ./transaction { Reading }
 
 // Says what's wrong with each copy that was tried before the decision was reached.
@@ -35,6 +35,11 @@ fn order_tried(placement: Placement, copy_count: Size) -> List<CopyIndex> {
     :prefer(first) => every_copy.sorted_by(index => index != first)
     :only(index) => [index]
   }
+}
+
+pub fn run_of_ids(copies: Copies, first: CommitId, last_number: CommitNumber) -> Text {
+  if first.number == last_number { return copies.id_text(first) }
+  "{copies.id_text(first)} to {copies.id_text(CommitId { ..first, number: last_number })}"
 }
 
 pub fn reading(copies: Copies, result: Reading) -> Text {

@@ -22,10 +22,17 @@ fn play(script: Str) -> Text {
   result.stdout
 }
 
+fn steps_in(transcript: Str) -> Text {
+  transcript.lines().filter_map(line => line.strip_prefix("> ")).join("\n")
+}
+
 // Runs the steps that a transcript shows, and expects just that transcript.
-fn expect_transcript(expected: Str) {
-  steps = expected.lines().filter_map(line => line.strip_prefix("> "))
-  expect play(steps.join("\n")) == expected + "\n"
+fn expect_transcript(expected: Str) { expect play(steps_in(expected)) == expected + "\n" }
+
+// The same, but the steps in `setup` come first in that run, and what they print is passed over.
+fn expect_transcript_after(setup: Str, expected: Str) {
+  (_, rest) = play("{setup}\nwait 0ms\n{steps_in(expected)}").cut_text("> wait 0ms\n")
+  expect rest == expected + "\n"
 }
 
 test "init makes an empty log for each copy" with scenarios {
@@ -68,6 +75,7 @@ test "a session is sent to a copy that has its write" with scenarios {
          1ms  plan is "Gold Plus", from this transaction
          1ms  committed as north:1, which depends on nothing
          1ms  ann's token is now north:1
+         1ms  north:1 is sent out: east gets it at 101ms, west gets it at 101ms
     > ann at west: get plan
          2ms  ann has seen north:1
          2ms  west is behind: it lacks north:1
@@ -85,6 +93,8 @@ test "a session that won't wait long enough is declined" with scenarios {
   with_store(() => {
     _ = play("ann at east: delete plan")
     expect_transcript("""
+           1ms  west lacks east:1, which east sends again, due at 101ms
+           1ms  north lacks east:1, which east sends again, due at 101ms
       > ann only west wait 0ms: set plan gold
            2ms  ann has seen east:1
            2ms  west is behind: it lacks east:1
@@ -99,6 +109,55 @@ test "a session that won't wait long enough is declined" with scenarios {
           24ms  ann has seen east:1
           24ms  east has caught up with ann, and serves it
           24ms  plan is deleted, from east:1
+      """)
+  })
+}
+
+test "a session waits no longer than its copy needs, even right up to its deadline" with scenarios {
+  with_store(() => {
+    patience = each(99, 5000)
+    expect_transcript_after(
+      "ann at east: set plan gold",
+      """
+        > ann only west wait {patience}ms: get plan
+             2ms  ann has seen east:1
+             2ms  west is behind: it lacks east:1
+             2ms  ann waits, until {2 + patience}ms at the latest
+           101ms  west applies east:1
+           101ms  north applies east:1
+           101ms  west has caught up with ann, and serves it
+           101ms  plan is "gold", from east:1
+        """,
+    )
+  })
+}
+
+test "a copy holds back a bill until it has the plan that the bill was based on" with scenarios {
+  with_store(() => {
+    setup = """
+      delay east north 500ms
+      ann at east: set plan gold
+      wait 100ms
+      billing at west: get plan; set bill 30
+      """
+    expect_transcript_after(setup, """
+      > wait 100ms
+         202ms  east applies west:1
+         202ms  north holds back west:1: it lacks east:1
+      > bob at north: get bill; get plan
+         203ms  bob has seen nothing
+         203ms  north has caught up with bob, and serves it
+         203ms  bill is not set
+         203ms  plan is not set
+      > settle
+         501ms  north applies east:1
+         501ms  north applies west:1, which it held back
+      > bob at north: get bill; get plan
+         502ms  bob has seen nothing
+         502ms  north has caught up with bob, and serves it
+         502ms  bill is "30", from west:1
+         502ms  plan is "gold", from east:1
+         502ms  bob's token is now east:1,west:1
       """)
   })
 }

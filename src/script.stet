@@ -2,19 +2,20 @@
 import json
 import scan { Scanner }
 import ./copies { Copies, name_chars }
+import ./network { Link, Milliseconds }
 import ./routing { Placement }
 import ./token { CopyIndex }
 import ./transaction { Operation, Transaction }
-
-// A length of time in a script. It's bounded so that no script can use up the store's clock.
-pub type Milliseconds = u32
 
 const default_patience: Milliseconds = 1000
 
 // `patience` is how long the session will wait for a copy that has caught up.
 pub data Request { transaction: Transaction, placement: Placement, patience: Milliseconds }
 
-pub type Step = request(Request)
+pub type Step = request(Request) | delay(Link, Milliseconds) | wait(Milliseconds) | settle
+
+// The words that begin a step other than a transaction. No session may have one as its name.
+type Keyword = delay | wait | settle
 
 pub data Line { source: Str, step: Step }
 
@@ -47,9 +48,22 @@ pub fn spell(key: Str) -> Text {
 }
 
 fn read_line(edit input: Scanner, copies: Copies) -> Step {
-  step = Step.request(read_request(edit input, copies))
+  step = read_step(edit input, copies)
   if input.skip_to_token() is not none { fail input.error("expected the end of the line") }
   step
+}
+
+fn read_step(edit input: Scanner, copies: Copies) -> Step {
+  for keyword in Keyword.all {
+    if not input.eat_keyword(keyword.name, name_chars) { continue }
+    return match keyword {
+      :delay => :delay(read_link(edit input, copies), read_duration(edit input))
+      :wait => :wait(read_duration(edit input))
+      :settle => :settle
+    }
+  }
+
+  :request(read_request(edit input, copies))
 }
 
 fn read_request(edit input: Scanner, copies: Copies) -> Request {
@@ -122,6 +136,17 @@ fn read_copy(edit input: Scanner, copies: Copies) -> CopyIndex {
   start = next_offset(edit input)
   copies.index_of(input.eat_word(name_chars))
     else fail input.error_at(start, "expected one of the copies: {copies.names.join(", ")}")
+}
+
+fn read_link(edit input: Scanner, copies: Copies) -> Link {
+  first = read_copy(edit input, copies)
+  start = next_offset(edit input)
+  second = read_copy(edit input, copies)
+  if first == second {
+    fail input.error_at(start, "a link joins two different copies")
+  }
+
+  Link(first, second)
 }
 
 fn read_duration(edit input: Scanner) -> Milliseconds {

@@ -3,7 +3,7 @@ const east_and_west = Copies { names: ["east", "west"] }
 fn step_of(line: Str) -> Step { parse(line, east_and_west)[0].step }
 
 fn request_of(line: Str) -> Request {
-  :request(request) = step_of(line)
+  :request(request) = step_of(line) else panic("the line is a transaction")
   request
 }
 
@@ -26,6 +26,13 @@ test "a transaction names its session, and may name a copy and how long it waits
   expect request_of("ann only east wait 2s: get a")
     is Request { placement: :only(0), patience: 2000, .. }
   expect request_of("ann wait 4294967295ms: get plan").patience == 4294967295
+}
+
+test "other steps begin with a keyword" {
+  expect step_of("delay west east 2s") == :delay(Link(0, 1), 2000)
+  expect step_of("wait 0ms") == :wait(0) and step_of("settle") == :settle
+  expect request_of("waiter: get plan").transaction.session == "waiter"
+  expect mistake_in("delay east east 5ms") == "1:12 a link joins two different copies"
 }
 
 test "blank lines and comments are skipped" {

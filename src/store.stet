@@ -8,7 +8,7 @@ import json
 import ./commit { Time }
 import ./copies { Copies }
 import ./log_file { Damaged }
-import ./node { Node }
+import ./node { Arrival, Node }
 import ./replica { Replica }
 import ./routing { Status }
 import ./sessions { Sessions }
@@ -165,4 +165,12 @@ pub fn Store.execute(edit self, transaction: Transaction, index: CopyIndex, now:
 
   @sessions.record(transaction.session, outcome.token)
   outcome
+}
+
+// Gives a copy a commit from its origin. Both have to be up.
+pub fn Store.deliver(edit self, id: CommitId, to: CopyIndex) -> Arrival {
+  sender = @nodes[id.origin] else panic("nothing is on its way from a copy that's down")
+  commit = copy sender.replica.commits[id]
+  edit receiver = @nodes[to] else panic("nothing is on its way to a copy that's down")
+  receiver.receive(commit)
 }
