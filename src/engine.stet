@@ -35,6 +35,10 @@ fn Engine.take_step(edit self, step: Step) {
   match step {
     :request(request) => @route(request)
     :delay(link, delay) => @network.set_delay(link, delay)
+    :cut(link) => @cut(link)
+    :heal(link) => @heal(link)
+    :kill(index) => @kill(index)
+    :restart(index) => @restart(index)
     :wait(duration) => @advance_to(@now + duration)
     :settle => while @network.next_due() is some(due) { @advance_to(due) }
   }
@@ -79,8 +83,15 @@ fn Engine.broadcast(edit self, id: CommitId) {
   var fates = List<Text>()
   for to in 0..@copy_count() {
     if to == id.origin { continue }
-    @network.send(id, to, @now)
-    fates.push("{@name(to)} gets it at {@network.due(Link(id.origin, to), @now)}ms")
+    link = Link(id.origin, to)
+    if not @store.is_up(to) {
+      fates.push("{@name(to)} is down")
+    } else if @network.is_cut(link) {
+      fates.push("{@name(to)} is cut off")
+    } else {
+      @network.send(id, to, @now)
+      fates.push("{@name(to)} gets it at {@network.due(link, @now)}ms")
+    }
   }
 
   if not fates.is_empty() {
@@ -88,8 +99,9 @@ fn Engine.broadcast(edit self, id: CommitId) {
   }
 }
 
-// Sends one copy the commits that another has made and that it hasn't applied.
+// Sends one copy the commits that another has made and that it hasn't applied, if it can.
 fn Engine.send_missing(edit self, from: CopyIndex, to: CopyIndex) {
+  if from == to or not @store.is_up(from) or @network.is_cut(Link(from, to)) { return }
   receiver = @store.nodes[to] else return
   first = receiver.replica.next_id(from)
   last_number = @store.made.count(from)
@@ -103,6 +115,42 @@ fn Engine.send_missing(edit self, from: CopyIndex, to: CopyIndex) {
   @say(
     "{@name(to)} lacks {ids}, which {@name(from)} sends again, due at {@network.due(Link(from, to), @now)}ms"
   )
+}
+
+fn Engine.reconnect(edit self, a: CopyIndex, b: CopyIndex) {
+  @send_missing(a, b)
+  @send_missing(b, a)
+}
+
+fn Engine.link_name(self, link: Link) -> Text {
+  "the link between {@name(link.low)} and {@name(link.high)}"
+}
+
+fn Engine.cut(edit self, link: Link) {
+  if @network.is_cut(link) { return @say("{@link_name(link)} is already cut") }
+  lost = @network.cut(link)
+  @say("{@link_name(link)} is cut, which loses {explain.commit_count(lost)} in transit")
+}
+
+fn Engine.heal(edit self, link: Link) {
+  if not @network.is_cut(link) { return @say("{@link_name(link)} isn't cut") }
+  @network.heal(link)
+  @say("{@link_name(link)} works again")
+  @reconnect(link.low, link.high)
+}
+
+fn Engine.kill(edit self, index: CopyIndex) {
+  if not @store.is_up(index) { return @say("{@name(index)} is already down") }
+  lost = explain.commit_count(@network.disconnect(index))
+  held = @store.kill(index)
+  @say("{@name(index)} is killed, which loses {lost} in transit and {held} that it held back")
+}
+
+fn Engine.restart(edit self, index: CopyIndex) {
+  if @store.is_up(index) { return @say("{@name(index)} is already up") }
+  applied = @store.restart(index)
+  @say("{@name(index)} restarts from its log, which has {@store.copies.token_text(applied)}")
+  for other in 0..@copy_count() { @reconnect(other, index) }
 }
 
 fn Engine.route(edit self, request: Request) {

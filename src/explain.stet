@@ -37,6 +37,8 @@ fn order_tried(placement: Placement, copy_count: Size) -> List<CopyIndex> {
   }
 }
 
+pub fn commit_count(count: Size) -> Text { count.with_noun("commit", "commits") }
+
 pub fn run_of_ids(copies: Copies, first: CommitId, last_number: CommitNumber) -> Text {
   if first.number == last_number { return copies.id_text(first) }
   "{copies.id_text(first)} to {copies.id_text(CommitId { ..first, number: last_number })}"

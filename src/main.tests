@@ -162,6 +162,99 @@ test "a copy holds back a bill until it has the plan that the bill was based on"
   })
 }
 
+test "a session is declined while the only copy with its write is dead" with scenarios {
+  with_store(() => {
+    expect_transcript_after(
+      "ann: set plan basic\nsettle\nann at east: set plan gold",
+      """
+        > kill east
+           102ms  east is killed, which loses 2 commits in transit and 0 that it held back
+        > ann at west: get plan
+           103ms  ann has seen east:2
+           103ms  west is behind: it lacks east:2
+           103ms  east is down
+           103ms  north is behind: it lacks east:2
+           103ms  ann waits, until 1103ms at the latest
+          1103ms  west is behind: it lacks east:2
+          1103ms  east is down
+          1103ms  north is behind: it lacks east:2
+          1103ms  ann is declined, and nothing was read or written
+        > bob at east: set offer roaming
+          1104ms  bob has seen nothing
+          1104ms  east is down
+          1104ms  west has caught up with bob, and serves it
+          1104ms  committed as west:1, which depends on nothing
+          1104ms  bob's token is now west:1
+          1104ms  west:1 is sent out: east is down, north gets it at 1204ms
+        > restart east
+          1104ms  east restarts from its log, which has east:2
+          1104ms  east lacks west:1, which west sends again, due at 1204ms
+          1104ms  west lacks east:2, which east sends again, due at 1204ms
+          1104ms  north lacks east:2, which east sends again, due at 1204ms
+        > ann: get plan
+          1105ms  ann has seen east:2
+          1105ms  east has caught up with ann, and serves it
+          1105ms  plan is "gold", from east:2
+        """,
+    )
+  })
+}
+
+// After this, north holds back east:2, which has overtaken east:1.
+const overtaking = """
+  cut east west
+  ann at east: set plan basic
+  delay east north 0ms
+  ann at east: set plan gold
+  """
+
+test "a killed copy is sent again what it had held back" with scenarios {
+  with_store(() => {
+    expect_transcript_after(overtaking, """
+      > kill north
+           2ms  north is killed, which loses 1 commit in transit and 1 that it held back
+      > restart north
+           2ms  north restarts from its log, which has nothing
+           2ms  north lacks east:1 to east:2, which east sends again, due at 2ms
+           2ms  north applies east:1
+           2ms  north applies east:2
+      """)
+  })
+}
+
+test "a healed link carries what was lost, and a repeat does no harm" with scenarios {
+  with_store(() => {
+    expect_transcript_after(overtaking, """
+      > cut north east
+           2ms  the link between east and north is cut, which loses 1 commit in transit
+      > heal east north
+           2ms  the link between east and north works again
+           2ms  north lacks east:1 to east:2, which east sends again, due at 2ms
+           2ms  north applies east:1
+           2ms  north applies east:2, which it held back
+           2ms  north ignores east:2, which it already has
+      """)
+  })
+}
+
+test "a fault or a repair that's already so does nothing" with scenarios {
+  with_store(() => {
+    expect_transcript_after(
+      "kill west\ncut east west",
+      """
+        > kill west
+             0ms  west is already down
+        > restart east
+             0ms  east is already up
+        > cut west east
+             0ms  the link between east and west is already cut
+        > heal east north
+             0ms  the link between east and north isn't cut
+        """,
+    )
+  })
+}
+
 test "a script with a mistake changes nothing" with scenarios {
   with_store(() => {
     write_file("script", "ann: set plan gold\nann at south: get plan\n")

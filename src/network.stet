@@ -13,7 +13,12 @@ pub type Link { pub readonly low: CopyIndex, pub readonly high: CopyIndex } wher
 // A commit on its way from its origin. Those that are due together arrive in the order sent.
 pub data Message { id: CommitId, to: CopyIndex, due: Time, serial: Size }
 
-pub type Network { delays: Map<Link, Milliseconds>, in_flight: Heap<Message>, sent: Size }
+pub type Network {
+  delays: Map<Link, Milliseconds>,
+  cut_links: Set<Link>,
+  in_flight: Heap<Message>,
+  sent: Size,
+}
 
 pub fn Link.new(a: CopyIndex, b: CopyIndex) -> Link {
   require a != b
@@ -23,7 +28,9 @@ pub fn Link.new(a: CopyIndex, b: CopyIndex) -> Link {
 
 fn arrives_first(a: Message, b: Message) -> Bool { (a.due, a.serial) < (b.due, b.serial) }
 
-pub fn Network.new() -> Network { Network { delays: Map(), in_flight: Heap(), sent: 0 } }
+pub fn Network.new() -> Network {
+  Network { delays: Map(), cut_links: Set(), in_flight: Heap(), sent: 0 }
+}
 
 // Commits that are already on their way keep their times, so later ones may overtake them.
 pub fn Network.set_delay(edit self, link: Link, delay: Milliseconds) { @delays[link] = delay }
@@ -45,6 +52,27 @@ pub fn Network.next_due(self) -> Time? { @in_flight.peek()?.due }
 pub fn Network.take_due(edit self, time: Time) -> Message? {
   if (try @next_due()) > time { return none }
   @in_flight.pop(arrives_first)
+}
+
+pub fn Network.is_cut(self, link: Link) -> Bool { @cut_links.has(link) }
+
+// Returns how many messages were lost.
+pub fn Network.cut(edit self, link: Link) -> Size {
+  @cut_links.add(link)
+  @lose(message => Link(message.id.origin, message.to) == link)
+}
+
+pub fn Network.heal(edit self, link: Link) { @cut_links.swap_remove(link) }
+
+// Loses the messages to and from a copy, and returns how many there were.
+pub fn Network.disconnect(edit self, index: CopyIndex) -> Size {
+  @lose(message => message.id.origin == index or message.to == index)
+}
+
+fn Network.lose(edit self, is_lost: fn(Message) -> Bool) -> Size {
+  before = @in_flight.size
+  @in_flight.retain(message => not is_lost(message), arrives_first)
+  before - @in_flight.size
 }
 
 test "messages arrive by time, and then in the order sent" {

@@ -12,10 +12,18 @@ const default_patience: Milliseconds = 1000
 // `patience` is how long the session will wait for a copy that has caught up.
 pub data Request { transaction: Transaction, placement: Placement, patience: Milliseconds }
 
-pub type Step = request(Request) | delay(Link, Milliseconds) | wait(Milliseconds) | settle
+pub type Step =
+  | request(Request)
+  | delay(Link, Milliseconds)
+  | cut(Link)
+  | heal(Link)
+  | kill(CopyIndex)
+  | restart(CopyIndex)
+  | wait(Milliseconds)
+  | settle
 
 // The words that begin a step other than a transaction. No session may have one as its name.
-type Keyword = delay | wait | settle
+type Keyword = delay | cut | heal | kill | restart | wait | settle
 
 pub data Line { source: Str, step: Step }
 
@@ -58,6 +66,10 @@ fn read_step(edit input: Scanner, copies: Copies) -> Step {
     if not input.eat_keyword(keyword.name, name_chars) { continue }
     return match keyword {
       :delay => :delay(read_link(edit input, copies), read_duration(edit input))
+      :cut => :cut(read_link(edit input, copies))
+      :heal => :heal(read_link(edit input, copies))
+      :kill => :kill(read_copy(edit input, copies))
+      :restart => :restart(read_copy(edit input, copies))
       :wait => :wait(read_duration(edit input))
       :settle => :settle
     }

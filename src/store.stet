@@ -17,6 +17,7 @@ import ./transaction { Outcome, Transaction }
 
 // An open store, which other runs wait for.
 // - `nodes`: one for each copy, or none if it's down.
+// - `applied_at_kill`: what each copy that's down had, to check its log against.
 // - `made`: every commit that any copy has made.
 // - `repairs`: what opening the store dropped, for the transcript.
 pub unique type Store {
@@ -24,6 +25,7 @@ pub unique type Store {
   lock: io.Lock,
   pub readonly copies: Copies,
   pub readonly nodes: List<Node?>,
+  applied_at_kill: Map<CopyIndex, Token>,
   pub readonly sessions: Sessions,
   pub readonly made: Token,
   pub readonly repairs: List<Repair>,
@@ -117,7 +119,7 @@ pub fn open(folder: Path) -> Store {
     if running is some(up) { credit_authors(edit started, up.replica, origin) }
   }
 
-  Store { folder, lock, copies, nodes, sessions: started, made, repairs }
+  Store { folder, lock, copies, nodes, applied_at_kill: Map(), sessions: started, made, repairs }
 }
 
 fn lost_commit(copies: Copies, id: CommitId, known_to: Str) -> LostCommit {
@@ -173,4 +175,24 @@ pub fn Store.deliver(edit self, id: CommitId, to: CopyIndex) -> Arrival {
   commit = copy sender.replica.commits[id]
   edit receiver = @nodes[to] else panic("nothing is on its way to a copy that's down")
   receiver.receive(commit)
+}
+
+pub fn Store.is_up(self, index: CopyIndex) -> Bool { @nodes[index] is not none }
+
+// Closes a copy's log and drops all that it has in memory. Returns how many commits it was holding.
+pub fn Store.kill(edit self, index: CopyIndex) -> Size {
+  killed = @nodes[index].take() else panic("only a copy that's up is killed")
+  @applied_at_kill[index] = killed.replica.applied
+  killed.held.size
+}
+
+// Rebuilds a killed copy from its log alone, and returns what it has applied.
+pub fn Store.restart(edit self, index: CopyIndex) -> Token {
+  applied = @applied_at_kill.swap_remove(index) else panic("only a copy that's down is restarted")
+  path = copy_path(@folder, @copies.names[index])
+  log = node.recover(path, @nodes.size)
+  if log.replica.applied != applied or log.ending.torn_bytes > 0 { fail io.error(path, :changed) }
+
+  @nodes[index] = node.start(path, @nodes.size, log)
+  applied
 }

@@ -55,3 +55,14 @@ test "a list of copies that was edited is refused" {
   io.save("db/copies", io.read_text("db/copies").replace(`"east","west"`, `"west","east"`))
   expect open("db") fails Damaged { line: 1, .. }
 }
+
+test "a restarted copy is read from its log, which mustn't have changed" {
+  create_with_plan("db", "gold")
+  var store = open("db")
+  expect store.kill(east) == 0 and store.statuses()[east] == :down
+  expect store.restart(east).has(first_commit) and store.is_up(east)
+
+  _ = store.kill(east)
+  io.save("db/copy-east.log", "")
+  expect store.restart(east) fails io.Error { reason: :changed, .. }
+}
