@@ -34,6 +34,11 @@ pub fn play(take opened: Store, lines: [Line]) {
 fn Engine.take_step(edit self, step: Step) {
   match step {
     :request(request) => @route(request)
+    :merge(a, b) => @merge(a, b)
+    :resume(session, token) => {
+      @store.resume(session, token)
+      @say("{session}'s token is now {@token_text(session)}")
+    }
     :delay(link, delay) => @network.set_delay(link, delay)
     :cut(link) => @cut(link)
     :heal(link) => @heal(link)
@@ -46,6 +51,10 @@ fn Engine.take_step(edit self, step: Step) {
 
 fn Engine.copy_count(self) -> Size { @store.copies.names.size }
 fn Engine.name(self, index: CopyIndex) -> Str { @store.copies.names[index] }
+
+fn Engine.token_text(self, session: Str) -> Text {
+  @store.copies.token_text(@store.sessions.tokens.of(session))
+}
 
 fn Engine.say(self, text: Str) {
   time = "{@now}"
@@ -153,13 +162,19 @@ fn Engine.restart(edit self, index: CopyIndex) {
   for other in 0..@copy_count() { @reconnect(other, index) }
 }
 
+fn Engine.merge(edit self, a: Str, b: Str) {
+  @say("{a} has seen {@token_text(a)}, and {b} has seen {@token_text(b)}")
+  @store.merge(a, b)
+  @say("both tokens are now {@token_text(a)}")
+}
+
 fn Engine.route(edit self, request: Request) {
   // Each transaction takes a millisecond, so a write that's later in the script is the later write.
   @advance_to(@now + 1)
 
   session = request.transaction.session
   deadline = @now + request.patience
-  @say("{session} has seen {@store.copies.token_text(@store.sessions.tokens.of(session))}")
+  @say("{session} has seen {@token_text(session)}")
 
   var is_waiting = false
   loop {
@@ -200,7 +215,5 @@ fn Engine.report(self, session: Str, before: Token, outcome: Outcome) {
     @say("committed as {copies.id_text(commit.stamp.id)}, which depends on {needs}")
   }
 
-  if not before.covers(outcome.token) {
-    @say("{session}'s token is now {copies.token_text(outcome.token)}")
-  }
+  if not before.covers(outcome.token) { @say("{session}'s token is now {@token_text(session)}") }
 }

@@ -255,6 +255,57 @@ test "a fault or a repair that's already so does nothing" with scenarios {
   })
 }
 
+test "after a merge, both devices wait for a copy that has what either saw" with scenarios {
+  with_store(() => {
+    device = each("phone", "watch")
+    expect_transcript_after(
+      "phone at east: set plan gold\nwatch at west: set roaming on",
+      """
+        > merge phone watch
+             2ms  phone has seen east:1, and watch has seen west:1
+             2ms  both tokens are now east:1,west:1
+        > {device}: get plan; get roaming
+             3ms  {device} has seen east:1,west:1
+             3ms  east is behind: it lacks west:1
+             3ms  west is behind: it lacks east:1
+             3ms  north is behind: it lacks east:1,west:1
+             3ms  {device} waits, until 1003ms at the latest
+           101ms  west applies east:1
+           101ms  north applies east:1
+           101ms  east is behind: it lacks west:1
+           101ms  west has caught up with {device}, and serves it
+           101ms  plan is "gold", from east:1
+           101ms  roaming is "on", from west:1
+        """,
+    )
+  })
+}
+
+test "a session can take up a printed token, which never takes it backward" with scenarios {
+  with_store(() => {
+    expect_transcript_after(
+      "ann: set plan basic\nann: set plan gold\nbob at west: set a b",
+      """
+        > resume tv east:2
+             3ms  tv's token is now east:2
+        > resume tv east:1,west:1
+             3ms  tv's token is now east:2,west:1
+        """,
+    )
+  })
+}
+
+test "a token with a commit that was never made stops the run" with scenarios {
+  with_store(() => {
+    expect run_command("run db", input: "resume tv east:1\ntv: get plan") == CommandResult {
+      ..failure(1, "that token has the commit east:1, which this store has never made"),
+      stdout: "> resume tv east:1\n",
+    }
+
+    expect read_file("db/sessions.log") == ""
+  })
+}
+
 test "a script with a mistake changes nothing" with scenarios {
   with_store(() => {
     write_file("script", "ann: set plan gold\nann at south: get plan\n")

@@ -4,7 +4,7 @@ import scan { Scanner }
 import ./copies { Copies, name_chars }
 import ./network { Link, Milliseconds }
 import ./routing { Placement }
-import ./token { CopyIndex }
+import ./token { CommitId, CommitNumber, CopyIndex, Token }
 import ./transaction { Operation, Transaction }
 
 const default_patience: Milliseconds = 1000
@@ -14,6 +14,8 @@ pub data Request { transaction: Transaction, placement: Placement, patience: Mil
 
 pub type Step =
   | request(Request)
+  | merge(Text, Text)
+  | resume(session: Text, Token)
   | delay(Link, Milliseconds)
   | cut(Link)
   | heal(Link)
@@ -23,7 +25,7 @@ pub type Step =
   | settle
 
 // The words that begin a step other than a transaction. No session may have one as its name.
-type Keyword = delay | cut | heal | kill | restart | wait | settle
+type Keyword = merge | resume | delay | cut | heal | kill | restart | wait | settle
 
 pub data Line { source: Str, step: Step }
 
@@ -65,6 +67,8 @@ fn read_step(edit input: Scanner, copies: Copies) -> Step {
   for keyword in Keyword.all {
     if not input.eat_keyword(keyword.name, name_chars) { continue }
     return match keyword {
+      :merge => :merge(read_session(edit input), read_session(edit input))
+      :resume => :resume(read_session(edit input), read_token(edit input, copies))
       :delay => :delay(read_link(edit input, copies), read_duration(edit input))
       :cut => :cut(read_link(edit input, copies))
       :heal => :heal(read_link(edit input, copies))
@@ -136,13 +140,34 @@ fn read_text(edit input: Scanner, what: Str) -> Text {
 }
 
 fn read_session(edit input: Scanner) -> Text {
+  start = next_offset(edit input)
   name: Text = input.eat_word(name_chars)
   if name.is_empty() {
     fail input.error("expected a session's name, made of a to z, digits, - and _")
   }
 
+  if Keyword.from_name(name) is not none {
+    fail input.error_at(start, "a session can't be called {name}")
+  }
+
   name
 }
+
+// Reads a token as the transcript prints it.
+fn read_token(edit input: Scanner, copies: Copies) -> Token {
+  var token = Token.empty()
+  loop {
+    origin = read_copy(edit input, copies)
+    input.expect_token(":")
+    start = next_offset(edit input)
+    number = number_in(input.eat_word(name_chars))
+      else fail input.error_at(start, "expected a commit's number")
+    token.include(CommitId { origin, number })
+    if not input.eat_token(",") { return token }
+  }
+}
+
+fn number_in(word: Str) -> CommitNumber? { CommitNumber.of(try word.to_int()) }
 
 fn read_copy(edit input: Scanner, copies: Copies) -> CopyIndex {
   start = next_offset(edit input)

@@ -35,6 +35,20 @@ test "other steps begin with a keyword" {
   expect mistake_in("delay east east 5ms") == "1:12 a link joins two different copies"
 }
 
+test "a token that the transcript printed reads back" (east: u32, west: u32) {
+  var token = Token.empty()
+  token.include(CommitId { origin: 1, number: Int(west) + 1 })
+  if east > 0 { token.include(CommitId { origin: 0, number: east }) }
+  expect step_of("resume tv {east_and_west.token_text(token)}") == :resume("tv", token)
+}
+
+test "a bad token, or a session with a step's name, is a mistake" {
+  number = each("", "0", "-1", "x", "9223372036854775807", "99999999999999999999")
+  expect mistake_in("resume tv east:{number}") == "1:16 expected a commit's number"
+  expect mistake_in("resume tv east:1,south:1") == "1:18 expected one of the copies: east, west"
+  expect mistake_in("merge phone wait") == "1:13 a session can't be called wait"
+}
+
 test "blank lines and comments are skipped" {
   lines = parse("# a comment\r\n\r\n  ann: set room 1#2  # another\r\n", east_and_west)
   expect lines.size == 1 and lines[0].step == step_of(`ann: set room "1#2"`)

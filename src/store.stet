@@ -43,6 +43,14 @@ pub LostCommit is Shown {
   }
 }
 
+pub data ForeignToken { commit: Text }
+
+pub ForeignToken is Shown {
+  fn text(self) -> LogLine {
+    "that token has the commit {@commit}, which this store has never made"
+  }
+}
+
 const sessions_file = "sessions.log"
 
 fn copy_file(name: Str) -> Text { "copy-{name}.log" }
@@ -175,6 +183,29 @@ pub fn Store.deliver(edit self, id: CommitId, to: CopyIndex) -> Arrival {
   commit = copy sender.replica.commits[id]
   edit receiver = @nodes[to] else panic("nothing is on its way to a copy that's down")
   receiver.receive(commit)
+}
+
+// Gives two sessions the same token, with all that either had seen.
+pub fn Store.merge(edit self, a: Str, b: Str) {
+  claim if succeeds {
+    every session in [a, b] {
+      @sessions.tokens.of(session).covers((old @sessions.tokens).of(a))
+        and @sessions.tokens.of(session).covers((old @sessions.tokens).of(b))
+    }
+  }
+
+  merged = @sessions.tokens.of(a).merged(@sessions.tokens.of(b))
+  @sessions.record(a, merged)
+  @sessions.record(b, merged)
+}
+
+// Adds a token from outside to a session's. One with a commit that was never made is refused, since
+// no copy could serve that session again until some unrelated commit got the same id.
+pub fn Store.resume(edit self, session: Str, token: Token) {
+  claim if succeeds { @sessions.tokens.of(session).covers(token) }
+
+  if token.beyond(@made).first() is some(id) { fail ForeignToken { commit: @copies.id_text(id) } }
+  @sessions.record(session, token)
 }
 
 pub fn Store.is_up(self, index: CopyIndex) -> Bool { @nodes[index] is not none }
