@@ -46,6 +46,7 @@ fn Engine.take_step(edit self, step: Step) {
     :restart(index) => @restart(index)
     :wait(duration) => @advance_to(@now + duration)
     :settle => while @network.next_due() is some(due) { @advance_to(due) }
+    :show => @show()
   }
 }
 
@@ -166,6 +167,18 @@ fn Engine.merge(edit self, a: Str, b: Str) {
   @say("{a} has seen {@token_text(a)}, and {b} has seen {@token_text(b)}")
   @store.merge(a, b)
   @say("both tokens are now {@token_text(a)}")
+}
+
+fn Engine.show(self) {
+  copies = @store.copies
+  for index, running in @store.nodes {
+    if running is some(up) {
+      @say("{@name(index)} has {copies.token_text(up.replica.applied)}")
+      for line in explain.contents(copies, up) { @say("  {line}") }
+    } else {
+      @say("{@name(index)} is down")
+    }
+  }
 }
 
 fn Engine.route(edit self, request: Request) {

@@ -2,6 +2,8 @@
 import json
 import ./commit { Value }
 import ./copies { Copies }
+import ./node { Node }
+import ./replica { Version }
 import ./routing { Decision, Placement, Status }
 import ./script
 import ./token { CommitId, CommitNumber, CopyIndex, Token }
@@ -48,9 +50,25 @@ pub fn reading(copies: Copies, result: Reading) -> Text {
   key = script.spell(result.key)
   match result.found {
     :nothing => "{key} is not set"
-    :stored(version) => "{key} is {value(version.value)}, from {copies.id_text(version.stamp.id)}"
+    :stored(version) => record(copies, result.key, version)
     :own(written) => "{key} is {value(written)}, from this transaction"
   }
+}
+
+// Lists the records that a copy shows, and then the commits that it holds back.
+pub fn contents(copies: Copies, up: Node) -> List<Text> {
+  var lines =
+    up.replica.records.keys().sorted().map(key => record(copies, key, up.replica.records[key]))
+  for id in up.held.keys().sorted_by(id => (id.origin, id.number)) {
+    lacks = copies.ids_text(up.replica.lacks_for(up.held[id]))
+    lines.push("{copies.id_text(id)} is held back for {lacks}")
+  }
+
+  lines
+}
+
+fn record(copies: Copies, key: Str, version: Version) -> Text {
+  "{script.spell(key)} is {value(version.value)}, from {copies.id_text(version.stamp.id)}"
 }
 
 fn value(written: Value) -> Text {

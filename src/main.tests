@@ -237,6 +237,25 @@ test "a healed link carries what was lost, and a repeat does no harm" with scena
   })
 }
 
+test "show lists what each copy has, and what it holds back" with scenarios {
+  with_store(() => {
+    expect_transcript_after(
+      "{overtaking}\nkill west\nann: set \"first name\" Ann; delete offer",
+      """
+        > show
+             3ms  east has east:3
+             3ms    "first name" is "Ann", from east:3
+             3ms    offer is deleted, from east:3
+             3ms    plan is "gold", from east:2
+             3ms  west is down
+             3ms  north has nothing
+             3ms    east:2 is held back for east:1
+             3ms    east:3 is held back for east:2
+        """,
+    )
+  })
+}
+
 test "a fault or a repair that's already so does nothing" with scenarios {
   with_store(() => {
     expect_transcript_after(

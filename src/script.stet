@@ -23,9 +23,10 @@ pub type Step =
   | restart(CopyIndex)
   | wait(Milliseconds)
   | settle
+  | show
 
 // The words that begin a step other than a transaction. No session may have one as its name.
-type Keyword = merge | resume | delay | cut | heal | kill | restart | wait | settle
+type Keyword = merge | resume | delay | cut | heal | kill | restart | wait | settle | show
 
 pub data Line { source: Str, step: Step }
 
@@ -76,6 +77,7 @@ fn read_step(edit input: Scanner, copies: Copies) -> Step {
       :restart => :restart(read_copy(edit input, copies))
       :wait => :wait(read_duration(edit input))
       :settle => :settle
+      :show => :show
     }
   }
 
