@@ -1,7 +1,9 @@
 // These tests run the real main on a simulated machine.
+import random
 import server/scenarios {
   CommandResult, check_concurrent, read_file, remove_file, run_command, write_file,
 }
+import ./model { Model, random_script }
 
 // Runs a test on a machine that has a new store in the folder db.
 fn with_store(scene: fn()) {
@@ -350,5 +352,14 @@ test "the transcript says when an unfinished record was dropped" with scenarios 
     write_file("db/copy-west.log", "1234")
     expect play("") == "     0ms  dropped an unfinished record of 4 bytes from copy-west.log\n"
     expect play("") == ""
+  })
+}
+
+test "random scripts keep every rule, from one run to the next" (seed: u32) with scenarios {
+  with_store(() => {
+    var rng = random.new(seed), model = Model()
+    for _ in 0..2 { model.check_run(play(random_script(edit rng, 50))) }
+    model.check_run(play("settle\nshow"))
+    expect model.has_converged()
   })
 }
