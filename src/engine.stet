@@ -28,6 +28,9 @@ pub fn play(take opened: Store, lines: [Line]) {
     Console.print("> {line.source}")
     engine.take_step(line.step)
     engine.advance_to(engine.now)  // A link may have no delay.
+
+    // If this run is killed, its transcript shows how far it got. Lost output is reported at exit.
+    _ = Stdout.flush()
   }
 }
 

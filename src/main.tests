@@ -1,7 +1,8 @@
 // These tests run the real main on a simulated machine.
 import random
 import server/scenarios {
-  CommandResult, check_concurrent, read_file, remove_file, run_command, write_file,
+  CommandResult, check_all_or_nothing, check_concurrent, power_loss, read_file, remove_file,
+  run_command, write_file,
 }
 import ./model { Model, random_script }
 
@@ -361,5 +362,63 @@ test "random scripts keep every rule, from one run to the next" (seed: u32) with
     for _ in 0..2 { model.check_run(play(random_script(edit rng, 50))) }
     model.check_run(play("settle\nshow"))
     expect model.has_converged()
+  })
+}
+
+// A plan and its price change together. Bob sees them, and bills for them on another copy.
+const plan_change = """
+  delay east north 1s
+  ann at east: set plan gold; set price 30
+  bob at east: get plan
+  bob only west: set bill 30
+  kill west
+  restart west
+  settle
+  """
+
+test "whatever fails during a run, the next one keeps every promise" with scenarios {
+  with_store(() => {
+    _ = play("cy: set plan basic; set price 10\nsettle")
+    told = simulate(() => run_command("run db", input: plan_change)).stdout
+
+    // Nothing has been sent again yet, so this is just what each copy recovered.
+    for name in ["east", "west", "north"] {
+      shown = play("new-{name} only {name}: get plan; get price; get bill")
+      expect shown.contains(`plan is "gold"`) == shown.contains(`price is "30"`)
+      if shown.contains(`bill is "30"`) { expect shown.contains(`plan is "gold"`) }
+    }
+
+    power_loss()
+    ann_sees_gold = play("ann at north: get plan").contains(`plan is "gold"`)
+    bob_sees_gold = play("bob at north: get plan").contains(`plan is "gold"`)
+    settled = play("settle\nshow")
+    expect settled.count(`plan is "gold"`) == if ann_sees_gold { 3 } else { 0 }
+    if told.contains("committed as east:2") { expect ann_sees_gold }
+    if told.contains(`plan is "gold"`) { expect bob_sees_gold }
+    if told.contains("committed as west:1") { expect settled.count(`bill is "30"`) == 3 }
+  })
+}
+
+test "whatever fails, init makes a whole store or none" with scenarios {
+  with_store(() => {
+    write_file("look", "show")
+    check_all_or_nothing("init new east west", reads: ["run new look"])
+  })
+}
+
+table Concurrent | script: Str {
+  write          | "ann at east: set plan gold\nsettle"
+  other_write    | "ann at west: set plan basic"
+  look           | "bob at east: get plan\nmerge bob ann"
+}
+
+test "two runs at once act as if one ran after the other" (first: Concurrent, second: Concurrent)
+    with scenarios {
+  set_time_limit(120s)
+  with_store(() => {
+    write_file("first", first.script)
+    write_file("second", second.script)
+    write_file("look", "show")
+    check_concurrent("run db first", "run db second", reads: ["run db look"])
   })
 }
