@@ -1,0 +1,26 @@
+#!/bin/sh
+# Runs large scripts through the built program, $PROGRAM. Each commit is synced on every copy, so
+# it's the disk that limits how many this can make.
+set -eu
+
+"$PROGRAM" init db east west north
+
+# North holds back 2,000 commits behind a slow one, and a session waits for them all.
+{
+  printf 'delay east north 1000s\nann at east: set plan 0\ndelay east north 0ms\n'
+  seq -f 'ann at east: set plan %g' 2000
+  echo 'ann only north wait 2000s: get plan'
+} | "$PROGRAM" run db > out
+[ "$(grep -c 'north applies .* held back' out)" = 2000 ]
+tail -n 1 out | grep -qF 'plan is "2000", from east:2001'
+
+# One transaction writes 100,000 records and a value of 10 MB, and the next run reads them elsewhere.
+{
+  printf 'ann at west: '
+  seq -f 'set key%g value;' 100000 | tr '\n' ' '
+  printf 'set large '
+  head -c 10000000 /dev/zero | tr '\0' x
+} | "$PROGRAM" run db > out
+echo 'ann only east: get key100000; get large' | "$PROGRAM" run db > out
+grep -qF 'key100000 is "value", from west:1' out
+[ "$(sed -n 's/.*large is "\(x*\)".*/\1/p' out | wc -c)" -eq 10000001 ]
