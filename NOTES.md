@@ -18,3 +18,26 @@ SPEC.md is a brief, so these were decided without the owner.
 5. What I was told is committed, and what I was shown, survives a kill or a power cut.
 6. I'm only kept waiting, or declined, while no copy that I may use has caught up with me.
 7. Once every commit has arrived, all the copies show the same records.
+
+## Other rules
+- A session begins, having seen nothing, when its name is first used. It can't have a step's name.
+- A token gains the commits whose values the session read, not all that its copy had. So a session
+  doesn't wait for commits to records that it never looked at, unless they came earlier from the same
+  origin or one that it saw depends on them.
+- If the preferred copy won't do, the first that will, in the order given to `init`, serves at once.
+- A session can reach every copy that's up, whichever links are cut. While it waits, commits arrive,
+  but no other step runs. A copy that catches up just at the deadline still serves it.
+- A copy sends only the commits that it made, and passes on no other's. It sends again whatever is
+  missing when a run starts, a link heals, or it or the other copy restarts.
+- Killing a copy loses the commits on their way to and from it, and those that it held back.
+- Each run starts with every copy up and every link whole, at the default delay. Its clock starts at
+  the time of the latest commit, and each transaction takes 1 ms.
+- A time in a script is at most 4,294,967,295 ms, so that no script can use up that clock.
+- `resume` stops the run if its token has a commit that the store never made, since the session would
+  otherwise go on without its guarantees. A token doesn't say which store it came from.
+- A store's copies are fixed by `init`. A second run on a store waits for the first to end.
+- A commit that was saved just before a crash counts as its session's, though it was never reported.
+- A bad last line in a log is taken for an unfinished write: it's dropped, and the transcript says so.
+  A bad line anywhere else stops the store from opening, and no file is changed.
+- If something other than a crash spoils or removes the end of sessions.log, sessions keep their own
+  writes, but may forget the reads and merges that those lines recorded.
