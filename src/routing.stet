@@ -10,13 +10,11 @@ pub type Status = up(applied: Token) | down
 
 pub type Decision = serve(CopyIndex) | wait | decline
 
-pub fn Placement.allows(self, index: CopyIndex) -> Bool {
+fn Placement.allows(self, index: CopyIndex) -> Bool {
   if self is :only(required) { index == required } else { true }
 }
 
-pub fn Status.can_serve(self, token: Token) -> Bool {
-  self is :up(applied) and applied.covers(token)
-}
+fn Status.can_serve(self, token: Token) -> Bool { self is :up(applied) and applied.covers(token) }
 
 // `statuses` has an item for each copy, and the session gives up at `deadline`.
 pub fn decide(
@@ -36,12 +34,18 @@ pub fn decide(
   claim if result is :serve(index) and placement is :only(required) { index == required }
 
   // It gets the copy that it prefers if that will do, and is never refused one that would.
-  claim if placement is :prefer(index) and statuses[index].can_serve(token) {
+  claim if placement is :prefer(index)
+      and statuses[index] is :up(applied)
+      and applied.covers(token) {
     result == :serve(index)
   }
 
   claim if result is not :serve(_) {
-    every index, status in statuses { not (placement.allows(index) and status.can_serve(token)) }
+    every index, status in statuses {
+      if status is :up(applied) and applied.covers(token) {
+        placement is :only(required) and required != index
+      }
+    }
   }
 
   // It waits until its deadline, and no longer.

@@ -151,6 +151,12 @@ pub fn Store.latest_time(self) -> Time {
 }
 
 pub fn Store.statuses(self) -> List<Status> {
+  // No copy is reported as down, or as behind, when it isn't.
+  claim result.size == @nodes.size
+  claim every index, running in @nodes {
+    if running is some(up) { result[index] == :up(up.replica.applied) }
+  }
+
   @nodes.map(running => if running is some(up) { Status.up(up.replica.applied) } else { :down })
 }
 
