@@ -25,15 +25,36 @@ pub fn Transaction.run(
 ) -> Outcome {
   proved require replica.applied.covers(token)
 
+  // Each `get` is answered, in order, and the commit has just the last write to each record.
+  claim result.readings == readings_for(@operations, replica)
+  claim (result.commit is none) == every operation in @operations { operation is :get(_) }
+  claim if result.commit is some(commit) {
+    every key: Text { commit.writes.get(key) == last_write(@operations, key) }
+  }
+
+  claim if result.commit is some(commit) {
+    commit.session == @session and commit.stamp.id.origin == origin
+  }
+
   // The token keeps all that it had, and gains all that was read and written.
   claim result.token.covers(token)
-  claim every reading in result.readings { is_tracked(reading, replica, result.token) }
+  claim tracks_all(result.readings, replica, result.token)
   claim if result.commit is some(commit) { result.token.has(commit.stamp.id) }
 
   // The commit depends on all that the session had seen, here and before.
   claim if result.commit is some(commit) { commit.needs.covers(token) }
-  claim if result.commit is some(commit) {
-    every reading in result.readings { is_tracked(reading, replica, commit.needs) }
+  claim if result.commit is some(commit) { tracks_all(result.readings, replica, commit.needs) }
+
+  // Neither gains anything else, which would make the session or the commit wait for no reason.
+  claim every enough: Token {
+    if enough.covers(token) and tracks_all(result.readings, replica, enough) {
+      if result.commit is some(commit) {
+        enough.covers(commit.needs)
+          and if enough.has(commit.stamp.id) { enough.covers(result.token) }
+      } else {
+        enough.covers(result.token)
+      }
+    }
   }
 
   // It can be applied here at once, and replaces whatever the session saw, even if `now` is wrong.
@@ -43,9 +64,16 @@ pub fn Transaction.run(
   }
 
   var seen = copy token, readings = List<Reading>(), writes = Map<Text, Value>()
-  for operation in @operations {
+  for at, operation in @operations {
+    invariant readings == readings_for(@operations[..at], replica)
+    invariant every key: Text { writes.get(key) == last_write(@operations[..at], key) }
+    invariant writes.is_empty() == every done in @operations[..at] { done is :get(_) }
+    invariant every enough: Token {
+      if enough.covers(token) and tracks_all(readings, replica, enough) { enough.covers(seen) }
+    }
+
     invariant seen.covers(token) and replica.applied.covers(seen)
-    invariant every reading in readings { is_tracked(reading, replica, seen) }
+    invariant tracks_all(readings, replica, seen)
 
     match operation {
       :write(key, value) => writes[key] = value
@@ -68,6 +96,31 @@ pub fn Transaction.run(
 fn look_up(key: Str, writes: Map<Text, Value>, replica: Replica) -> Found {
   if writes.get(key) is some(value) { return :own(value) }
   if replica.records.get(key) is some(version) { :stored(version) } else { :nothing }
+}
+
+// Returns the last value that these operations write to the record, if they write any.
+pub spec fn last_write(operations: [Operation], key: Str) -> Value? {
+  last = operations.last() else return none
+  if last is :write(written, value) and written == key { return value }
+  last_write(operations[..operations.size - 1], key)
+}
+
+// A `get` finds the transaction's own last write before it, or else what the copy shows.
+pub spec fn readings_for(operations: [Operation], replica: Replica) -> [Reading] {
+  last = operations.last() else return []
+  earlier = operations[..operations.size - 1]
+  :get(key) = last else return readings_for(earlier, replica)
+  found: Found = match (last_write(earlier, key), replica.records.get(key)) {
+    (some(value), _) => :own(value)
+    (none, some(version)) => :stored(version)
+    (none, none) => :nothing
+  }
+
+  readings_for(earlier, replica) + [Reading { key, found }]
+}
+
+pub spec fn tracks_all(readings: [Reading], replica: Replica, token: Token) -> Bool {
+  every reading in readings { is_tracked(reading, replica, token) }
 }
 
 // Says that a reading is what the copy shows, and that the token has the commit which wrote it.
