@@ -1,7 +1,7 @@
 // Each session's token, and the log that keeps them from one run to the next.
 import json { Json }
 import ./log_file { Ending, LogFile }
-import ./token { Token }
+import ./token { CopyIndex, Token }
 
 // A line of the log. A session's token is the merge of all that have its name.
 data Entry { session: Text, token: Token }
@@ -24,9 +24,21 @@ pub fn Tokens.of(self, session: Str) -> Token {
 pub fn Tokens.add(edit self, session: Str, seen: Token) {
   claim @of(session).covers(seen)
   claim every name: Text { @of(name).covers((old self).of(name)) }
+  claim gains_only(old self, self, session, seen)
 
   merged = @of(session).merged(seen)
   @by_session[session] = merged
+}
+
+// Says that one session's token has gained just the commits in `seen`, and no other has changed.
+pub spec fn gains_only(before: Tokens, after: Tokens, session: Str, seen: Token) -> Bool {
+  every name: Text {
+    every origin: CopyIndex {
+      had = before.of(name).count(origin)
+      after.of(name).count(origin)
+        == if name == session { max(had, seen.count(origin)) } else { had }
+    }
+  }
 }
 
 // Reads the log, without changing the file.
@@ -50,6 +62,8 @@ pub fn start(path: Path, take recovered: Recovered) -> Sessions {
 pub fn Sessions.record(edit self, session: Str, seen: Token) {
   claim if succeeds { @tokens.of(session).covers(seen) }
   claim every name: Text { @tokens.of(name).covers((old @tokens).of(name)) }
+  claim if succeeds { gains_only(old @tokens, @tokens, session, seen) }
+  claim if fails { identical(@tokens, old @tokens) }
   claim before Tokens.add(_, _, _) { LogFile.append returned _ }
 
   if @tokens.of(session).covers(seen) { return }

@@ -11,7 +11,7 @@ import ./log_file { Damaged }
 import ./node { Arrival, Node }
 import ./replica { Replica }
 import ./routing { Status }
-import ./sessions { Sessions }
+import ./sessions { Sessions, gains_only }
 import ./token { CommitId, CopyIndex, Token }
 import ./transaction { Outcome, Transaction }
 
@@ -171,6 +171,10 @@ pub fn Store.execute(edit self, transaction: Transaction, index: CopyIndex, now:
     @sessions.tokens.of(transaction.session).covers(result.token)
   }
 
+  claim if succeeds {
+    gains_only(old @sessions.tokens, @sessions.tokens, transaction.session, result.token)
+  }
+
   edit chosen = @nodes[index] else panic("the chosen copy is up")
   token = @sessions.tokens.of(transaction.session)
   outcome = transaction.run(token, chosen.replica, index, now)
@@ -200,6 +204,17 @@ pub fn Store.merge(edit self, a: Str, b: Str) {
     }
   }
 
+  // They gain nothing that neither had, and no other session's token changes.
+  claim every session: Text {
+    every id: CommitId {
+      was = old @sessions.tokens
+      if @sessions.tokens.of(session).has(id) {
+        was.of(session).has(id)
+          or ((session == a or session == b) and (was.of(a).has(id) or was.of(b).has(id)))
+      }
+    }
+  }
+
   merged = @sessions.tokens.of(a).merged(@sessions.tokens.of(b))
   @sessions.record(a, merged)
   @sessions.record(b, merged)
@@ -209,6 +224,12 @@ pub fn Store.merge(edit self, a: Str, b: Str) {
 // no copy could serve that session again until some unrelated commit got the same id.
 pub fn Store.resume(edit self, session: Str, token: Token) {
   claim if succeeds { @sessions.tokens.of(session).covers(token) }
+  claim if succeeds {
+    gains_only(old @sessions.tokens, @sessions.tokens, session, token)
+  }
+
+  claim if fails { identical(@sessions.tokens, old @sessions.tokens) }
+  claim (fails ForeignToken) == not @made.covers(token)
 
   if token.beyond(@made).first() is some(id) { fail ForeignToken { commit: @copies.id_text(id) } }
   @sessions.record(session, token)

@@ -29,6 +29,9 @@ pub fn Token.has(self, id: CommitId) -> Bool { id.number <= @count(id.origin) }
 
 // Returns the latest commit from each origin that the token has and `other` doesn't.
 pub fn Token.beyond(self, other: Token) -> List<CommitId> {
+  claim result.is_empty() == other.covers(self)
+  claim every id in result { id.number == @count(id.origin) and not other.has(id) }
+
   var ids = List<CommitId>()
   for origin, count in @counts {
     if count > other.count(origin) { ids.push(CommitId { origin, number: count }) }
