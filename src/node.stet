@@ -10,8 +10,18 @@ import ./token { CommitId }
 pub unique type Node {
   pub readonly replica: Replica,
   pub readonly held: Map<CommitId, Commit>,
-  copy_count: Size,
+  pub readonly copy_count: Size,
   log: LogFile,
+}
+  claim every id, commit in @held { commit.stamp.id == id and id.origin < @copy_count }
+  claim every id, _ in @held { not @replica.applied.has(id) }
+
+// Returns the commit with this id, whether it's applied or held back.
+pub spec fn Node.find(self, id: CommitId) -> Commit? { @replica.commits.get(id) else @held.get(id) }
+
+// Says that each commit that's held back really lacks a prerequisite.
+pub spec fn Node.holds_nothing_ready(self) -> Bool {
+  every _, commit in @held { not @replica.is_ready_for(commit) }
 }
 
 // What became of a commit from another copy. Applying one may release some that were held.
@@ -34,12 +44,21 @@ pub fn recover(path: Path, copy_count: Size) -> Recovered {
 }
 
 pub fn start(path: Path, copy_count: Size, take recovered: Recovered) -> Node {
+  claim if succeeds { identical(result.replica, (old recovered).replica) }
+  claim if succeeds { result.held.is_empty() and result.copy_count == copy_count }
+
   log = log_file.open(path, recovered.ending)
   Node { replica: take recovered.replica, held: Map(), copy_count, log }
 }
 
 pub fn Node.apply(edit self, take commit: Commit) {
+  require not @held.has(commit.stamp.id)
   proved require @replica.is_ready_for(commit)
+
+  // This commit is added, unless it can't be saved, and nothing else changes.
+  claim if succeeds { @replica.adds(old @replica, old commit) }
+  claim if fails { identical(@replica, old @replica) }
+  claim identical(@held, old @held) and @copy_count == old @copy_count
 
   // A copy shows nothing that a crash could take back.
   claim before Replica.apply(_, _) { LogFile.append returned _ }
@@ -49,6 +68,24 @@ pub fn Node.apply(edit self, take commit: Commit) {
 }
 
 pub fn Node.receive(edit self, take commit: Commit) -> Arrival {
+  require commit.stamp.id.origin < @copy_count
+
+  // A commit is applied as soon as it can be.
+  claim if succeeds and (old self).holds_nothing_ready() { @holds_nothing_ready() }
+
+  // The commit is kept, as is each that was held, and what was applied stays applied.
+  claim if succeeds { @find((old commit).stamp.id) is not none }
+  claim if succeeds {
+    every id, _ in old @held { @find(id) is not none }
+  }
+
+  claim every id, applied in old @replica.commits { identical(@replica.commits.get(id), applied) }
+
+  // No commit is changed or made up, even if the disk fails.
+  claim @has_only(old self, old commit)
+  claim @copy_count == old @copy_count
+
+  spec arrived = commit
   id = commit.stamp.id
   if @replica.applied.has(id) or @held.has(id) { return :repeat }
   if not @replica.is_ready_for(commit) {
@@ -60,6 +97,13 @@ pub fn Node.receive(edit self, take commit: Commit) -> Arrival {
   @apply(commit)
   var released = List<CommitId>()
   while @take_ready() is some(next) {
+    invariant @copy_count == old @copy_count and @has_only(old self, arrived)
+    invariant @find(id) is not none
+      and every was_held, _ in old @held { @find(was_held) is not none }
+    invariant every kept, applied in old @replica.commits {
+      identical(@replica.commits.get(kept), applied)
+    }
+
     released.push(next.stamp.id)
     @apply(next)
   }
@@ -67,9 +111,17 @@ pub fn Node.receive(edit self, take commit: Commit) -> Arrival {
   :applied(released)
 }
 
+// Says that each commit here is one that `before` had, or the one that arrived.
+pub spec fn Node.has_only(self, before: Node, arrived: Commit) -> Bool {
+  every id: CommitId {
+    if @find(id) is some(found) { identical(found, before.find(id) else arrived) }
+  }
+}
+
 // Only the next commit of each origin can be ready, so this doesn't look at all that are held.
 fn Node.take_ready(edit self) -> Commit? {
   claim if result is some(commit) { @replica.is_ready_for(commit) }
+  claim if result is none { @holds_nothing_ready() }
 
   for origin in 0..@copy_count {
     id = @replica.next_id(origin)

@@ -65,16 +65,20 @@ pub fn Replica.apply(edit self, take commit: Commit) {
   proved require @is_ready_for(commit)
 
   // This commit is added, and no other is added, changed or lost.
-  claim @commits.get((old commit).stamp.id) is some(added) and identical(added, old commit)
-  claim every id: CommitId {
-    id == (old commit).stamp.id or identical(@commits.get(id), (old self).commits.get(id))
-  }
+  claim @adds(old self, old commit)
 
   keep_later_writes(edit @records, commit)
   id = commit.stamp.id
   @applied.include(id)
   @latest_time = max(@latest_time, commit.stamp.time)
   @commits[id] = commit
+}
+
+// Says that this copy has the commits of `before`, and this one as well.
+pub spec fn Replica.adds(self, before: Replica, commit: Commit) -> Bool {
+  @commits.get(commit.stamp.id) is some(added) and identical(added, commit) and every id: CommitId {
+    id == commit.stamp.id or identical(@commits.get(id), before.commits.get(id))
+  }
 }
 
 fn keep_later_writes(edit records: Map<Text, Version>, commit: Commit) {
