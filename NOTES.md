@@ -30,6 +30,7 @@ SPEC.md is a brief, so these were decided without the owner.
 - A copy sends only the commits that it made, and passes on no other's. It sends again whatever is
   missing when a run starts, a link heals, or it or the other copy restarts.
 - Killing a copy loses the commits on their way to and from it, and those that it held back.
+- A restart stops the run if the copy's log doesn't have just the commits that it had when it was killed.
 - Each run starts with every copy up and every link whole, at the default delay. Its clock starts at
   the time of the latest commit, and each transaction takes 1 ms.
 - A time in a script is at most 4,294,967,295 ms, so that no script can use up that clock.

@@ -48,7 +48,7 @@ Each line is a step, and `#` begins a comment. Times, such as `50ms` or `2s`, ar
 | `resume tv east:2,west:1` | Adds a token that a transcript printed to a session's |
 | `delay east west 500ms` | Sets how long commits take between two copies, either way. The default is 100ms |
 | `cut east west`, `heal east west` | Breaks a link and loses what's on it, or mends it |
-| `kill east`, `restart east` | Drops all that a copy has in memory, or rebuilds it from its file |
+| `kill east`, `restart east` | Stops a copy, or rebuilds it from its file alone |
 | `wait 200ms`, `settle` | Lets that much time pass, or enough for all that's on its way to arrive |
 | `show` | Lists each copy's records, and the commits that it holds back |
 

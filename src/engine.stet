@@ -115,7 +115,7 @@ fn Engine.broadcast(edit self, id: CommitId) {
 // Sends one copy the commits that another has made and that it hasn't applied, if it can.
 fn Engine.send_missing(edit self, from: CopyIndex, to: CopyIndex) {
   if from == to or not @store.is_up(from) or @network.is_cut(Link(from, to)) { return }
-  receiver = @store.nodes[to] else return
+  :up(receiver) = @store.slots[to] else return
   first = receiver.replica.next_id(from)
   last_number = @store.made.count(from)
   if first.number > last_number { return }
@@ -174,8 +174,8 @@ fn Engine.merge(edit self, a: Str, b: Str) {
 
 fn Engine.show(self) {
   copies = @store.copies
-  for index, running in @store.nodes {
-    if running is some(up) {
+  for index, slot in @store.slots {
+    if slot is :up(up) {
       @say("{@name(index)} has {copies.token_text(up.replica.applied)}")
       for line in explain.contents(copies, up) { @say("  {line}") }
     } else {

@@ -51,6 +51,9 @@ pub fn start(path: Path, copy_count: Size, take recovered: Recovered) -> Node {
   Node { replica: take recovered.replica, held: Map(), copy_count, log }
 }
 
+// Closes the log, and forgets the commits that were held back.
+pub fn Node.stop(take self) -> Replica { take @replica }
+
 pub fn Node.apply(edit self, take commit: Commit) {
   require not @held.has(commit.stamp.id)
   proved require @replica.is_ready_for(commit)

@@ -15,17 +15,18 @@ import ./sessions { Sessions, gains_only }
 import ./token { CommitId, CopyIndex, Token }
 import ./transaction { Outcome, Transaction }
 
+// A copy's place in the store. What a killed copy had is kept only to check its log against.
+pub type Slot = up(Node) | down(had: Replica)
+
 // An open store, which other runs wait for.
-// - `nodes`: one for each copy, or none if it's down.
-// - `applied_at_kill`: what each copy that's down had, to check its log against.
+// - `slots`: one for each copy.
 // - `made`: every commit that any copy has made.
 // - `repairs`: what opening the store dropped, for the transcript.
 pub unique type Store {
   folder: Path,
   lock: io.Lock,
   pub readonly copies: Copies,
-  pub readonly nodes: List<Node?>,
-  applied_at_kill: Map<CopyIndex, Token>,
+  pub readonly slots: List<Slot>,
   pub readonly sessions: Sessions,
   pub readonly made: Token,
   pub readonly repairs: List<Repair>,
@@ -112,22 +113,22 @@ pub fn open(folder: Path) -> Store {
     if token.beyond(made).first() is some(id) { fail lost_commit(copies, id, session) }
   }
 
-  var repairs = List<Repair>(), nodes = List<Node?>()
+  var repairs = List<Repair>(), slots = List<Slot>()
   for index, log in take logs {
     name = copies.names[index]
     repairs.push(Repair { file: copy_file(name), torn_bytes: log.ending.torn_bytes })
-    nodes.push(node.start(copy_path(folder, name), copies.names.size, log))
+    slots.push(:up(node.start(copy_path(folder, name), copies.names.size, log)))
   }
 
   repairs.push(Repair { file: sessions_file, torn_bytes: saved.ending.torn_bytes })
   repairs.retain(repair => repair.torn_bytes > 0)
 
   var started = sessions.start(sessions_path(folder), saved)
-  for origin, running in nodes {
-    if running is some(up) { credit_authors(edit started, up.replica, origin) }
+  for origin, slot in slots {
+    if slot is :up(up) { credit_authors(edit started, up.replica, origin) }
   }
 
-  Store { folder, lock, copies, nodes, applied_at_kill: Map(), sessions: started, made, repairs }
+  Store { folder, lock, copies, slots, sessions: started, made, repairs }
 }
 
 fn lost_commit(copies: Copies, id: CommitId, known_to: Str) -> LostCommit {
@@ -147,23 +148,23 @@ fn credit_authors(edit authors: Sessions, replica: Replica, origin: CopyIndex) {
 
 // Returns the time of the latest commit on any copy that's up, or 0 if there's none.
 pub fn Store.latest_time(self) -> Time {
-  @nodes.filter_map(running => running?.replica.latest_time).max() else 0
+  @slots.map(slot => if slot is :up(up) { up.replica.latest_time } else { 0 }).max() else 0
 }
 
 pub fn Store.statuses(self) -> List<Status> {
   // No copy is reported as down, or as behind, when it isn't.
-  claim result.size == @nodes.size
-  claim every index, running in @nodes {
-    if running is some(up) { result[index] == :up(up.replica.applied) }
+  claim result.size == @slots.size
+  claim every index, slot in @slots {
+    if slot is :up(up) { result[index] == :up(up.replica.applied) }
   }
 
-  @nodes.map(running => if running is some(up) { Status.up(up.replica.applied) } else { :down })
+  @slots.map(slot => if slot is :up(up) { Status.up(up.replica.applied) } else { :down })
 }
 
 // Runs a transaction at a copy. Once this returns, its commit and the session's token are on disk.
 pub fn Store.execute(edit self, transaction: Transaction, index: CopyIndex, now: Time) -> Outcome {
-  proved require index < @nodes.size
-    and @nodes[index] is some(up)
+  proved require index < @slots.size
+    and @slots[index] is :up(up)
     and up.replica.applied.covers(@sessions.tokens.of(transaction.session))
 
   // The session's token keeps what this transaction read and wrote.
@@ -175,7 +176,7 @@ pub fn Store.execute(edit self, transaction: Transaction, index: CopyIndex, now:
     gains_only(old @sessions.tokens, @sessions.tokens, transaction.session, result.token)
   }
 
-  edit chosen = @nodes[index] else panic("the chosen copy is up")
+  :up(chosen) = edit @slots[index] else panic("the chosen copy is up")
   token = @sessions.tokens.of(transaction.session)
   outcome = transaction.run(token, chosen.replica, index, now)
   if outcome.commit is some(commit) {
@@ -189,9 +190,9 @@ pub fn Store.execute(edit self, transaction: Transaction, index: CopyIndex, now:
 
 // Gives a copy a commit from its origin. Both have to be up.
 pub fn Store.deliver(edit self, id: CommitId, to: CopyIndex) -> Arrival {
-  sender = @nodes[id.origin] else panic("nothing is on its way from a copy that's down")
+  :up(sender) = @slots[id.origin] else panic("nothing is on its way from a copy that's down")
   commit = copy sender.replica.commits[id]
-  edit receiver = @nodes[to] else panic("nothing is on its way to a copy that's down")
+  :up(receiver) = edit @slots[to] else panic("nothing is on its way to a copy that's down")
   receiver.receive(commit)
 }
 
@@ -235,22 +236,25 @@ pub fn Store.resume(edit self, session: Str, token: Token) {
   @sessions.record(session, token)
 }
 
-pub fn Store.is_up(self, index: CopyIndex) -> Bool { @nodes[index] is not none }
+pub fn Store.is_up(self, index: CopyIndex) -> Bool { @slots[index] is :up(_) }
 
-// Closes a copy's log and drops all that it has in memory. Returns how many commits it was holding.
+// Stops a copy, and returns how many commits it was holding.
 pub fn Store.kill(edit self, index: CopyIndex) -> Size {
-  killed = @nodes[index].take() else panic("only a copy that's up is killed")
-  @applied_at_kill[index] = killed.replica.applied
-  killed.held.size
+  slot = replace(edit @slots[index], :down(Replica.new()))
+  :up(killed) = take slot else panic("only a copy that's up is killed")
+  held_count = killed.held.size
+  @slots[index] = :down(killed.stop())
+  held_count
 }
 
 // Rebuilds a killed copy from its log alone, and returns what it has applied.
 pub fn Store.restart(edit self, index: CopyIndex) -> Token {
-  applied = @applied_at_kill.swap_remove(index) else panic("only a copy that's down is restarted")
+  :down(had) = @slots[index] else panic("only a copy that's down is restarted")
   path = copy_path(@folder, @copies.names[index])
-  log = node.recover(path, @nodes.size)
-  if log.replica.applied != applied or log.ending.torn_bytes > 0 { fail io.error(path, :changed) }
+  log = node.recover(path, @slots.size)
+  if log.replica != had or log.ending.torn_bytes > 0 { fail io.error(path, :changed) }
 
-  @nodes[index] = node.start(path, @nodes.size, log)
+  applied = copy log.replica.applied
+  @slots[index] = :up(node.start(path, @slots.size, log))
   applied
 }

@@ -66,3 +66,13 @@ test "a restarted copy is read from its log, which mustn't have changed" {
   io.save("db/copy-east.log", "")
   expect store.restart(east) fails io.Error { reason: :changed, .. }
 }
+
+test "a copy isn't restarted from a log that gives its ids to other commits" {
+  create_with_plan("db", "gold")
+  create_with_plan("other", "basic")
+  var store = open("db")
+  _ = store.kill(east)
+  io.copy_file("other/copy-east.log", "db/copy-east.log")
+  expect store.restart(east) fails io.Error { reason: :changed, .. }
+  expect not store.is_up(east)
+}
