@@ -29,3 +29,8 @@ pub proof fn stamps_are_in_one_order(a: Stamp, b: Stamp, c: Stamp) {
   claim if a != b { a.is_later_than(b) != b.is_later_than(a) }
   claim if a.is_later_than(b) and b.is_later_than(c) { a.is_later_than(c) }
 }
+
+// The prover needs telling, since equal commits may list their writes in different orders.
+pub proof fn equal_commits_chain(a: Commit?, b: Commit?, c: Commit?) {
+  claim if a == b and b == c { a == c and c == a }
+}

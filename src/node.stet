@@ -55,8 +55,7 @@ pub fn start(path: Path, copy_count: Size, take recovered: Recovered) -> Node {
 pub fn Node.stop(take self) -> Replica { take @replica }
 
 pub fn Node.apply(edit self, take commit: Commit) {
-  require not @held.has(commit.stamp.id)
-  proved require @replica.is_ready_for(commit)
+  proved require @replica.is_ready_for(commit) and not @held.has(commit.stamp.id)
 
   // This commit is added, unless it can't be saved, and nothing else changes.
   claim if succeeds { @replica.adds(old @replica, old commit) }
@@ -71,7 +70,7 @@ pub fn Node.apply(edit self, take commit: Commit) {
 }
 
 pub fn Node.receive(edit self, take commit: Commit) -> Arrival {
-  require commit.stamp.id.origin < @copy_count
+  proved require commit.stamp.id.origin < @copy_count
 
   // A commit is applied as soon as it can be.
   claim if succeeds and (old self).holds_nothing_ready() { @holds_nothing_ready() }

@@ -55,6 +55,8 @@ pub fn recover(path: Path, copy_count: Size) -> Recovered {
 }
 
 pub fn start(path: Path, take recovered: Recovered) -> Sessions {
+  claim if succeeds { identical(result.tokens, (old recovered).tokens) }
+
   Sessions { log: log_file.open(path, recovered.ending), tokens: take recovered.tokens }
 }
 

@@ -5,14 +5,14 @@
 import error
 import io
 import json
-import ./commit { Time }
+import ./commit { Commit, Time, equal_commits_chain }
 import ./copies { Copies }
 import ./log_file { Damaged }
 import ./node { Arrival, Node }
 import ./replica { Replica }
 import ./routing { Status }
-import ./sessions { Sessions, gains_only }
-import ./token { CommitId, CopyIndex, Token }
+import ./sessions { Sessions, Tokens, gains_only }
+import ./token { CommitId, CopyIndex, Token, covers_if_it_has_each }
 import ./transaction { Outcome, Transaction }
 
 // A copy's place in the store. What a killed copy had is kept only to check its log against.
@@ -30,6 +30,40 @@ pub unique type Store {
   pub readonly sessions: Sessions,
   pub readonly made: Token,
   pub readonly repairs: List<Repair>,
+}
+  claim every slot in @slots {
+    if slot is :up(up) { up.copy_count == @slots.size }
+  }
+
+  // An id names one commit, whichever copy has applied it or holds it back.
+  claim every slot in @slots {
+    every id: CommitId {
+      if slot.find(id) is some(commit) { @commit(id) == commit }
+    }
+  }
+
+  claim every id: CommitId { @made.has(id) == (@commit(id) is not none) }
+
+  // No session waits for a commit that was never made.
+  claim every session: Text { @made.covers(@sessions.tokens.of(session)) }
+
+pub spec fn Slot.replica(self) -> Replica {
+  match self {
+    :up(up) => up.replica
+    :down(had) => had
+  }
+}
+
+pub spec fn Slot.find(self, id: CommitId) -> Commit? {
+  match self {
+    :up(up) => up.find(id)
+    :down(had) => had.commits.get(id)
+  }
+}
+
+// Returns the commit with this id as its origin made it, if it has been made.
+pub spec fn Store.commit(self, id: CommitId) -> Commit? {
+  if id.origin < @slots.size { @slots[id.origin].replica().commits.get(id) } else { none }
 }
 
 // A log's last record was unfinished, and was cut off.
@@ -95,26 +129,21 @@ pub fn open(folder: Path) -> Store {
   logs = copies.names.map(name => node.recover(copy_path(folder, name), copies.names.size))
   saved = sessions.recover(sessions_path(folder), copies.names.size)
 
-  var made = Token.empty()
-  for origin, log in logs {
-    count = log.replica.applied.count(origin)
-    if count > 0 { made.include(CommitId { origin, number: count }) }
-  }
+  made = made_in(logs)
+  check_logs_agree(logs, copies)
+  check_tokens(saved.tokens, made, copies)
 
-  for index, log in logs {
-    for id, commit in log.replica.commits {
-      if logs[id.origin].replica.commits.get(id) != commit {
-        fail lost_commit(copies, id, copies.names[index])
-      }
-    }
-  }
-
-  for session, token in saved.tokens.by_session {
-    if token.beyond(made).first() is some(id) { fail lost_commit(copies, id, session) }
-  }
-
+  spec recovered = logs
   var repairs = List<Repair>(), slots = List<Slot>()
   for index, log in take logs {
+    invariant slots.size == index
+    invariant every at, slot in slots {
+      slot is :up(up)
+        and identical(up.replica, recovered[at].replica)
+        and up.held.is_empty()
+        and up.copy_count == recovered.size
+    }
+
     name = copies.names[index]
     repairs.push(Repair { file: copy_file(name), torn_bytes: log.ending.torn_bytes })
     slots.push(:up(node.start(copy_path(folder, name), copies.names.size, log)))
@@ -124,11 +153,61 @@ pub fn open(folder: Path) -> Store {
   repairs.retain(repair => repair.torn_bytes > 0)
 
   var started = sessions.start(sessions_path(folder), saved)
+  prove every slot in slots { made.covers(slot.replica().applied) } by {
+    covers_if_it_has_each(made, slot.replica().applied)
+  }
+
   for origin, slot in slots {
+    invariant every session: Text { made.covers(started.tokens.of(session)) }
+
     if slot is :up(up) { credit_authors(edit started, up.replica, origin) }
   }
 
   Store { folder, lock, copies, slots, sessions: started, made, repairs }
+}
+
+// Returns the commits that are in their own origin's log.
+fn made_in(logs: [node.Recovered]) -> Token {
+  claim every origin: CopyIndex {
+    result.count(origin)
+      == if origin < logs.size { logs[origin].replica.applied.count(origin) } else { 0 }
+  }
+
+  var made = Token.empty()
+  for origin, log in logs {
+    count = log.replica.applied.count(origin)
+    if count > 0 { made.include(CommitId { origin, number: count }) }
+  }
+
+  made
+}
+
+fn check_logs_agree(logs: [node.Recovered], copies: Copies) {
+  claim if succeeds {
+    every log in logs {
+      every id, commit in log.replica.commits {
+        id.origin < logs.size and logs[id.origin].replica.commits.get(id) == commit
+      }
+    }
+  }
+
+  for index, log in logs {
+    for id, commit in log.replica.commits {
+      if logs[id.origin].replica.commits.get(id) != commit {
+        fail lost_commit(copies, id, copies.names[index])
+      }
+    }
+  }
+}
+
+fn check_tokens(tokens: Tokens, made: Token, copies: Copies) {
+  claim if succeeds {
+    every session: Text { made.covers(tokens.of(session)) }
+  }
+
+  for session, token in tokens.by_session {
+    if token.beyond(made).first() is some(id) { fail lost_commit(copies, id, session) }
+  }
 }
 
 fn lost_commit(copies: Copies, id: CommitId, known_to: Str) -> LostCommit {
@@ -138,6 +217,11 @@ fn lost_commit(copies: Copies, id: CommitId, known_to: Str) -> LostCommit {
 // A crash can come between saving a commit and saving its session's token. The session was never
 // told, but the write is its own, so it has to see it.
 fn credit_authors(edit authors: Sessions, replica: Replica, origin: CopyIndex) {
+  // A session gains only commits that this copy has.
+  claim every session: Text {
+    (old authors.tokens).of(session).merged(replica.applied).covers(authors.tokens.of(session))
+  }
+
   for id, commit in replica.commits {
     if id.origin != origin or authors.tokens.of(commit.session).has(id) { continue }
     var seen = copy commit.needs
@@ -255,6 +339,18 @@ pub fn Store.restart(edit self, index: CopyIndex) -> Token {
   if log.replica != had or log.ending.torn_bytes > 0 { fail io.error(path, :changed) }
 
   applied = copy log.replica.applied
+  spec before = self
   @slots[index] = :up(node.start(path, @slots.size, log))
+  prove every id: CommitId { @slots[index].find(id) == before.slots[index].find(id) }
+  prove every id: CommitId { @commit(id) == before.commit(id) }
+  prove every at in 0..@slots.size {
+    every id: CommitId {
+      if @slots[at].find(id) is some(commit) { @commit(id) == commit }
+    }
+  } by {
+    equal_commits_chain(@commit(id), before.commit(id), before.slots[at].find(id))
+    equal_commits_chain(@commit(id), before.slots[at].find(id), @slots[at].find(id))
+  }
+
   applied
 }

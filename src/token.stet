@@ -77,3 +77,20 @@ pub fn Token.merged(self, other: Token) -> Token {
 pub proof fn serves_both_devices(applied: Token, phone: Token, laptop: Token) {
   claim applied.covers(phone.merged(laptop)) == (applied.covers(phone) and applied.covers(laptop))
 }
+
+pub proof fn covers_if_it_has_each(whole: Token, part: Token) {
+  require every id: CommitId {
+    if part.has(id) { whole.has(id) }
+  }
+
+  claim whole.covers(part)
+
+  prove every origin: CopyIndex { whole.count(origin) >= part.count(origin) } by {
+    number = part.count(origin)
+    if number > 0 {
+      id = CommitId { origin, number }
+      prove part.has(id)
+      prove whole.has(id)
+    }
+  }
+}
