@@ -76,9 +76,14 @@ pub fn Replica.apply(edit self, take commit: Commit) {
 
 // Says that this copy has the commits of `before`, and this one as well.
 pub spec fn Replica.adds(self, before: Replica, commit: Commit) -> Bool {
-  @commits.get(commit.stamp.id) is some(added) and identical(added, commit) and every id: CommitId {
-    id == commit.stamp.id or identical(@commits.get(id), before.commits.get(id))
-  }
+  @commits.get(commit.stamp.id) is some(added)
+    and identical(added, commit)
+    and (every origin: CopyIndex {
+      origin == commit.stamp.id.origin or @applied.count(origin) == before.applied.count(origin)
+    })
+    and every id: CommitId {
+      id == commit.stamp.id or identical(@commits.get(id), before.commits.get(id))
+    }
 }
 
 fn keep_later_writes(edit records: Map<Text, Version>, commit: Commit) {
@@ -101,9 +106,9 @@ spec fn version_after(commit: Commit, key: Str, before: Version?) -> Version? {
   Version { stamp: commit.stamp, value }
 }
 
-// Says that an id means the same commit on both copies, as it does if no id is ever used twice.
+// Says that an id means the same commit on both copies, as it does within a store.
 pub spec fn agree(a: Replica, b: Replica) -> Bool {
-  every id, commit in a.commits { not b.commits.has(id) or identical(b.commits[id], commit) }
+  every id, commit in a.commits { not b.commits.has(id) or b.commits[id] == commit }
 }
 
 // A session's token has each commit that it made or read from. So whichever copy serves it next

@@ -2,18 +2,20 @@
 // - `copies`: one record, with the names of the copies.
 // - `copy-NAME.log`: the commits that this copy has applied, in that order.
 // - `sessions.log`: a session's token, each time that it changed.
+part store_proofs
+
 import error
 import io
 import json
-import ./commit { Commit, Time, equal_commits_chain }
+import ./commit { Commit, Stamp, Time, equal_commits_chain }
 import ./copies { Copies }
 import ./log_file { Damaged }
 import ./node { Arrival, Node }
-import ./replica { Replica }
+import ./replica { Replica, agree, copies_converge }
 import ./routing { Status }
 import ./sessions { Sessions, Tokens, gains_only }
 import ./token { CommitId, CopyIndex, Token, covers_if_it_has_each }
-import ./transaction { Outcome, Transaction }
+import ./transaction { Found, Outcome, Transaction }
 
 // A copy's place in the store. What a killed copy had is kept only to check its log against.
 pub type Slot = up(Node) | down(had: Replica)
@@ -47,6 +49,40 @@ pub unique type Store {
   // No session waits for a commit that was never made.
   claim every session: Text { @made.covers(@sessions.tokens.of(session)) }
 
+  // Whatever is done, and whether or not it fails, no commit is changed or lost, no copy takes one
+  // back, and no session forgets a write that it has seen.
+  claim every method {
+    every id: CommitId {
+      if (old self).commit(id) is some(commit) { @commit(id) == commit }
+    }
+  }
+
+  claim every method {
+    @slots.size == old @slots.size and every index, slot in old @slots {
+      every id, _ in slot.replica().commits { @slots[index].replica().commits.has(id) }
+    }
+  }
+
+  claim every method {
+    every session: Text {
+      @sessions.tokens.of(session).covers((old @sessions.tokens).of(session))
+    }
+  }
+
+  claim every method {
+    every session: Text { @has_seen_all_of(session, old self, session) }
+  }
+
+  // Only a transaction, a merge or a resumed token changes a session's token.
+  claim every method except [execute, merge, resume] {
+    identical(@sessions.tokens, old @sessions.tokens)
+  }
+
+  // Until something fails, which ends the run, no copy holds back a commit that it could apply.
+  claim every method {
+    if succeeds and (old self).holds_nothing_ready() { @holds_nothing_ready() }
+  }
+
 pub spec fn Slot.replica(self) -> Replica {
   match self {
     :up(up) => up.replica
@@ -64,6 +100,38 @@ pub spec fn Slot.find(self, id: CommitId) -> Commit? {
 // Returns the commit with this id as its origin made it, if it has been made.
 pub spec fn Store.commit(self, id: CommitId) -> Commit? {
   if id.origin < @slots.size { @slots[id.origin].replica().commits.get(id) } else { none }
+}
+
+// Says that the session has made, read or been given the commit with this stamp, which wrote `key`.
+pub spec fn Store.has_seen(self, session: Str, key: Str, stamp: Stamp) -> Bool {
+  @sessions.tokens.of(session).has(stamp.id)
+    and @commit(stamp.id) is some(commit)
+    and commit.stamp == stamp
+    and commit.writes.has(key)
+}
+
+// Says that the session has seen each write that `other` had seen in the store `before`.
+pub spec fn Store.has_seen_all_of(self, session: Str, before: Store, other: Str) -> Bool {
+  every key: Text {
+    every stamp: Stamp {
+      if before.has_seen(other, key, stamp) { @has_seen(session, key, stamp) }
+    }
+  }
+}
+
+pub spec fn Store.holds_nothing_ready(self) -> Bool {
+  every slot in @slots {
+    if slot is :up(up) { up.holds_nothing_ready() }
+  }
+}
+
+// Says that a reading found the write with this stamp, or a later one.
+pub spec fn is_as_new_as(found: Found, stamp: Stamp) -> Bool {
+  match found {
+    :nothing => false
+    :stored(version) => not stamp.is_later_than(version.stamp)
+    :own(_) => true
+  }
 }
 
 // A log's last record was unfinished, and was cut off.
@@ -124,6 +192,8 @@ pub fn read_copies(folder: Path) -> Copies {
 
 // Starts every copy from its log. No file is changed until all are known to agree.
 pub fn open(folder: Path) -> Store {
+  claim if succeeds { result.holds_nothing_ready() }
+
   lock = io.lock("{folder}/")
   copies = read_copies(folder)
   logs = copies.names.map(name => node.recover(copy_path(folder, name), copies.names.size))
@@ -251,6 +321,61 @@ pub fn Store.execute(edit self, transaction: Transaction, index: CopyIndex, now:
     and @slots[index] is :up(up)
     and up.replica.applied.covers(@sessions.tokens.of(transaction.session))
 
+  // The session is never shown anything older than a write that it has seen, and what it writes
+  // comes after them all.
+  claim if succeeds {
+    every reading in result.readings {
+      every stamp: Stamp {
+        if (old self).has_seen(transaction.session, reading.key, stamp) {
+          is_as_new_as(reading.found, stamp)
+        }
+      }
+    }
+  }
+
+  claim if succeeds and result.commit is some(commit) {
+    every key: Text {
+      every stamp: Stamp {
+        if (old self).has_seen(transaction.session, key, stamp) {
+          commit.stamp.is_later_than(stamp)
+        }
+      }
+    }
+  }
+
+  // From now on, it has seen what it read and what it wrote.
+  claim if succeeds {
+    every reading in result.readings {
+      if reading.found is :stored(version) {
+        @has_seen(transaction.session, reading.key, version.stamp)
+      }
+    }
+  }
+
+  claim if succeeds and result.commit is some(commit) {
+    every key, _ in commit.writes { @has_seen(transaction.session, key, commit.stamp) }
+  }
+
+  // The outcome is the transaction's, and its commit has a new id and is on the copy.
+  claim if succeeds {
+    identical(
+      result,
+      transaction.run(
+        (old @sessions.tokens).of(transaction.session),
+        (old @slots)[index].replica(),
+        index,
+        now,
+      ),
+    )
+  }
+
+  claim if succeeds and result.commit is some(commit) {
+    not (old @made).has(commit.stamp.id)
+      and @slots[index].replica().adds((old @slots)[index].replica(), commit)
+  }
+
+  claim if succeeds and result.commit is none { identical(@slots, old @slots) }
+
   // The session's token keeps what this transaction read and wrote.
   claim if succeeds {
     @sessions.tokens.of(transaction.session).covers(result.token)
@@ -260,11 +385,13 @@ pub fn Store.execute(edit self, transaction: Transaction, index: CopyIndex, now:
     gains_only(old @sessions.tokens, @sessions.tokens, transaction.session, result.token)
   }
 
+  proof held_commits_wait_for_others(self, index)
   :up(chosen) = edit @slots[index] else panic("the chosen copy is up")
   token = @sessions.tokens.of(transaction.session)
   outcome = transaction.run(token, chosen.replica, index, now)
   if outcome.commit is some(commit) {
     chosen.apply(commit)
+    prove if (old self).holds_nothing_ready() { chosen.holds_nothing_ready() }
     @made.include(commit.stamp.id)
   }
 
@@ -274,6 +401,8 @@ pub fn Store.execute(edit self, transaction: Transaction, index: CopyIndex, now:
 
 // Gives a copy a commit from its origin. Both have to be up.
 pub fn Store.deliver(edit self, id: CommitId, to: CopyIndex) -> Arrival {
+  claim if succeeds { @slots[to].find(id) is not none }
+
   :up(sender) = @slots[id.origin] else panic("nothing is on its way from a copy that's down")
   commit = copy sender.replica.commits[id]
   :up(receiver) = edit @slots[to] else panic("nothing is on its way to a copy that's down")
@@ -286,6 +415,12 @@ pub fn Store.merge(edit self, a: Str, b: Str) {
     every session in [a, b] {
       @sessions.tokens.of(session).covers((old @sessions.tokens).of(a))
         and @sessions.tokens.of(session).covers((old @sessions.tokens).of(b))
+    }
+  }
+
+  claim if succeeds {
+    every session in [a, b] {
+      @has_seen_all_of(session, old self, a) and @has_seen_all_of(session, old self, b)
     }
   }
 

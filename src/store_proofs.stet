@@ -1,0 +1,52 @@
+// Lemmas that follow from the claims on Store.
+part of store
+
+// Any two copies that have every commit show the same records.
+pub proof fn settled_copies_match(store: Store, first: CopyIndex, second: CopyIndex, key: Text) {
+  require first < store.slots.size and second < store.slots.size
+
+  spec a = store.slots[first]
+  spec b = store.slots[second]
+
+  require a.replica().applied.covers(store.made) and b.replica().applied.covers(store.made)
+
+  claim a.replica().records.get(key) == b.replica().records.get(key)
+
+  covers_if_it_has_each(store.made, a.replica().applied)
+  covers_if_it_has_each(store.made, b.replica().applied)
+  prove every id, commit in a.replica().commits { b.replica().commits.get(id) == commit } by {
+    equal_commits_chain(b.find(id), store.commit(id), a.find(id))
+  }
+
+  prove agree(a.replica(), b.replica())
+  copies_converge(a.replica(), b.replica(), key)
+}
+
+// So a copy's own commit never releases one that it holds back.
+proof fn held_commits_wait_for_others(store: Store, index: CopyIndex) {
+  require index < store.slots.size
+
+  claim if store.slots[index] is :up(up) {
+    every id, commit in up.held {
+      id.origin != index and commit.needs.count(index) <= up.replica.applied.count(index)
+    }
+  }
+
+  if store.slots[index] is :up(up) {
+    prove every id, commit in up.held {
+      id.origin != index and commit.needs.count(index) <= up.replica.applied.count(index)
+    } by {
+      prove store.slots[index].find(id) == commit
+      prove store.commit(id) == commit
+      origin = store.slots[id.origin]
+      prove origin.replica().applied.covers(commit.needs)
+      number = commit.needs.count(index)
+      if number > 0 {
+        needed = CommitId { origin: index, number }
+        prove origin.replica().applied.has(needed)
+        prove origin.find(needed) is not none
+        prove up.replica.applied.has(needed)
+      }
+    }
+  }
+}
