@@ -72,6 +72,7 @@ pub fn open(path: Path, ending: Ending) -> LogFile {
 pub fn LogFile.append(edit self, record: Str) {
   claim if succeeds { io.Appender.sync returned _ }
   claim before io.Appender.sync(_) { io.Appender.add returned _ }
+  claim before io.Appender.add(_, bytes) { bytes == line_of(record).bytes }
 
   @appender.add(line_of(record))
   @appender.sync()

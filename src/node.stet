@@ -30,6 +30,9 @@ pub type Arrival = applied(released: List<CommitId>) | held(lacks: List<CommitId
 // What a copy's log holds.
 pub data Recovered { replica: Replica, ending: Ending }
 
+// A commit reads back from its record as it was written, whatever its keys and values are.
+claim every commit: Commit { json.decode_saved<Commit>(json.encode(commit)) == commit }
+
 // Rebuilds a replica from its log, without changing the file.
 pub fn recover(path: Path, copy_count: Size) -> Recovered {
   var replica = Replica.new()
@@ -64,6 +67,7 @@ pub fn Node.apply(edit self, take commit: Commit) {
 
   // A copy shows nothing that a crash could take back.
   claim before Replica.apply(_, _) { LogFile.append returned _ }
+  claim before LogFile.append(_, record) { json.spells(record, old commit) }
 
   @log.append(json.encode(commit))
   @replica.apply(commit)

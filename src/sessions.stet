@@ -8,6 +8,8 @@ data Entry { session: Text, token: Token }
 
 Entry is Json { is_saved = true }
 
+claim every entry: Entry { json.decode_saved<Entry>(json.encode(entry)) == entry }
+
 pub type Tokens { pub readonly by_session: Map<Text, Token> }
 
 pub unique type Sessions { pub readonly tokens: Tokens, log: LogFile }
@@ -67,6 +69,7 @@ pub fn Sessions.record(edit self, session: Str, seen: Token) {
   claim if succeeds { gains_only(old @tokens, @tokens, session, seen) }
   claim if fails { identical(@tokens, old @tokens) }
   claim before Tokens.add(_, _, _) { LogFile.append returned _ }
+  claim before LogFile.append(_, record) { json.spells(record, Entry { session, token: seen }) }
 
   if @tokens.of(session).covers(seen) { return }
   @log.append(json.encode(Entry { session, token: seen }))

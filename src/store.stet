@@ -194,6 +194,13 @@ pub fn read_copies(folder: Path) -> Copies {
 pub fn open(folder: Path) -> Store {
   claim if succeeds { result.holds_nothing_ready() }
 
+  // Each session has all its own commits, even one whose token a crash kept from being saved.
+  claim if succeeds {
+    every id: CommitId {
+      if result.commit(id) is some(commit) { result.sessions.tokens.of(commit.session).has(id) }
+    }
+  }
+
   lock = io.lock("{folder}/")
   copies = read_copies(folder)
   logs = copies.names.map(name => node.recover(copy_path(folder, name), copies.names.size))
@@ -229,6 +236,7 @@ pub fn open(folder: Path) -> Store {
 
   for origin, slot in slots {
     invariant every session: Text { made.covers(started.tokens.of(session)) }
+    invariant every done in 0..origin { has_credited(started.tokens, slots[done].replica(), done) }
 
     if slot is :up(up) { credit_authors(edit started, up.replica, origin) }
   }
@@ -287,6 +295,11 @@ fn lost_commit(copies: Copies, id: CommitId, known_to: Str) -> LostCommit {
 // A crash can come between saving a commit and saving its session's token. The session was never
 // told, but the write is its own, so it has to see it.
 fn credit_authors(edit authors: Sessions, replica: Replica, origin: CopyIndex) {
+  claim if succeeds { has_credited(authors.tokens, replica, origin) }
+  claim every session: Text {
+    authors.tokens.of(session).covers((old authors.tokens).of(session))
+  }
+
   // A session gains only commits that this copy has.
   claim every session: Text {
     (old authors.tokens).of(session).merged(replica.applied).covers(authors.tokens.of(session))
@@ -298,6 +311,10 @@ fn credit_authors(edit authors: Sessions, replica: Replica, origin: CopyIndex) {
     seen.include(id)
     authors.record(commit.session, seen)
   }
+}
+
+spec fn has_credited(tokens: Tokens, replica: Replica, origin: CopyIndex) -> Bool {
+  every id, commit in replica.commits { id.origin != origin or tokens.of(commit.session).has(id) }
 }
 
 // Returns the time of the latest commit on any copy that's up, or 0 if there's none.
