@@ -1,6 +1,6 @@
 // What one copy shows: the commits that it has applied, and the records that they add up to.
 import ./commit { Commit, Stamp, Time, Value }
-import ./token { CommitId, CopyIndex, Token }
+import ./token { CommitId, CopyIndex, Token, covers_if_it_has_each }
 
 // A record's value, and the commit that wrote it.
 pub data Version { stamp: Stamp, value: Value }
@@ -125,4 +125,21 @@ pub proof fn copies_converge(a: Replica, b: Replica, key: Text) {
   require agree(a, b) and a.applied.covers(b.applied) and b.applied.covers(a.applied)
 
   claim a.records.get(key) == b.records.get(key)
+}
+
+// A commit waits for its prerequisites and for nothing else.
+pub proof fn is_ready_once_its_causes_are_here(replica: Replica, commit: Commit) {
+  require not replica.commits.has(commit.stamp.id)
+  require every id: CommitId {
+    is_earlier = id.origin == commit.stamp.id.origin and id.number < commit.stamp.id.number
+    if commit.needs.has(id) or is_earlier { replica.commits.has(id) }
+  }
+
+  claim replica.is_ready_for(commit)
+
+  covers_if_it_has_each(replica.applied, commit.needs)
+  CommitId { origin, number } = commit.stamp.id
+  if number > 1 {
+    prove replica.commits.has(CommitId { origin, number: number - 1 })
+  }
 }

@@ -48,6 +48,13 @@ pub fn decide(
     }
   }
 
+  // Any other copy that serves it is the first that will do.
+  claim if result is :serve(index) and placement != :prefer(index) and placement is not :only(_) {
+    every status in statuses[..index] {
+      if status is :up(applied) { not applied.covers(token) }
+    }
+  }
+
   // It waits until its deadline, and no longer.
   claim if result is not :serve(_) { (result is :wait) == (now < deadline) }
 
