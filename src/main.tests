@@ -4,7 +4,7 @@ import server/scenarios {
   CommandResult, check_all_or_nothing, check_concurrent, power_loss, read_file, remove_file,
   run_command, write_file,
 }
-import ./model { Model, random_script }
+import ./model { Model }
 
 // Runs a test on a machine that has a new store in the folder db.
 fn with_store(scene: fn()) {
@@ -356,10 +356,36 @@ test "the transcript says when an unfinished record was dropped" with scenarios 
   })
 }
 
+const copy_names: List<Text> = ["east", "west", "north", "south", "hub"]
+
+// Runs a script, checks it against the model, and returns how many of its steps were reached.
+fn check_script(edit model: Model, script: Str) -> Size {
+  result = run_command("run db", input: script)
+  model.check_run(result.stdout)
+  steps = steps_in(result.stdout)
+  if model.refused is some(id) {
+    message = "that token has the commit {id}, which this store has never made"
+    expect result == CommandResult { ..failure(1, message), stdout: result.stdout }
+    expect script.starts_with(steps)
+  } else {
+    expect result.exit_code == 0 and result.stderr == "" and steps + "\n" == script
+  }
+
+  steps.lines().size
+}
+
 test "random scripts keep every rule, from one run to the next" (seed: u32) with scenarios {
-  with_store(() => {
-    var rng = random.new(seed), model = Model()
-    for _ in 0..2 { model.check_run(play(random_script(edit rng, 50))) }
+  set_time_limit(120s)
+  names = copy_names[..each(1, 2, 3, 5)]
+  scenarios.run(main, autostart: false, () => {
+    expect run_command("init db {names.join(" ")}") == CommandResult {}
+    var rng = random.new(seed), model = Model(names), step_count = 0
+    while step_count < 100 {
+      script = model.random_script(edit rng, 50)
+      step_count += check_script(edit model, script)
+      if rng.below(2) == 0 { power_loss() }
+    }
+
     model.check_run(play("settle\nshow"))
     expect model.has_converged()
   })

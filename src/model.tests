@@ -2,30 +2,36 @@
 // the program's code: it keeps plain sets of commits, and a later write is one later in the script.
 import random
 
-const copy_names: List<Text> = ["east", "west", "north"]
 const session_names: List<Text> = ["phone", "watch", "billing"]
 const keys: List<Text> = ["bill", "plan", "roaming"]
 
 // `writes` has each value as a transcript spells it.
-data Made { id: Text, causes: Set<Text>, writes: Map<Text, Text> }
+data Made { id: Text, origin: Text, causes: Set<Text>, writes: Map<Text, Text> }
 
 // The transaction that's running, and then the copy that serves it.
 data Running { session: Text, allowed: List<Text>, operations: List<Text>, server: Text? = none }
 
+// `refused` is the commit that was never made, if the last run had to stop for one in a token.
 pub type Model {
+  copy_names: List<Text>,
+  applied: Map<Text, Set<Text>>,
   made: List<Made> = [],
   seen: Map<Text, Set<Text>> = Map.of(session_names, name => (name, Set<Text>())),
-  applied: Map<Text, Set<Text>> = Map.of(copy_names, name => (name, Set<Text>())),
   down: Set<Text> = Set(),
   running: Running? = none,
   expected_readings: Deque<Text> = Deque(),
+  pub readonly refused: Text? = none,
 }
 
-pub fn Model.new() -> Model { Model {} }
+pub fn Model.new(copy_names: [Text]) -> Model {
+  Model { copy_names, applied: Map.of(copy_names, name => (name, Set<Text>())) }
+}
 
 pub fn Model.check_run(edit self, transcript: Str) {
   @down.clear()
+  @refused = none
   for line in transcript.lines() {
+    expect @refused is none
     if line.strip_prefix("> ") is some(step) {
       @begin(step)
     } else {
@@ -42,10 +48,12 @@ pub fn Model.has_converged(self) -> Bool { @applied.all((_, ids) => ids.size == 
 fn Model.begin(edit self, step: Str) {
   expect @expected_readings.is_empty() and @running is none
 
+  if step.words().list() is ["resume", session, token] { return @resume(session, token) }
+
   (head, body) = step.cut(':')
   words = head.words().list()
   if body is some(operations) {
-    allowed: List<Text> = if words is [_, "only", name, ..] { [name] } else { copy_names }
+    allowed: List<Text> = if words is [_, "only", name, ..] { [name] } else { @copy_names }
     @running = Running {
       session: words[0],
       allowed,
@@ -63,7 +71,7 @@ fn Model.begin(edit self, step: Str) {
       @seen[a] = both
       @seen[b] = both
     }
-    ["show"] => for name in copy_names {
+    ["show"] => for name in @copy_names {
       if @down.has(name) { continue }
       for key in keys {
         if @latest(key, @applied[name]) is some(order) {
@@ -72,6 +80,28 @@ fn Model.begin(edit self, step: Str) {
       }
     }
     else => {}
+  }
+}
+
+fn Model.made_at(self, origin: Str) -> List<Made> { @made.filter(made => made.origin == origin) }
+
+// In a token, east:2 stands for the first two commits that were made at east.
+fn Model.resume(edit self, session: Str, token: Str) {
+  var given = List<Made>()
+  for id in token.split(',') {
+    (origin, _) = id.cut(':')
+    history = @made_at(origin)
+    last = history.find_where(made => made.id == id) else {
+      @refused = id
+      return
+    }
+
+    given.extend(history[..last + 1])
+  }
+
+  for made in given {
+    @seen[session].add(made.id)
+    @seen[session].add_all(made.causes)
   }
 }
 
@@ -157,20 +187,30 @@ fn Model.serve(edit self, name: Str) {
 
 fn Model.commit(edit self, id: Str) {
   running = @running.take() else panic("no transaction is running")
-  expect @made.all(made => made.id != id)
-  @made.push(Made { id, causes: @seen[running.session], writes: writes_of(running.operations) })
+  origin = running.server else panic("no copy is serving")
+  expect id == "{origin}:{@made_at(origin).size + 1}"
+  @made.push(Made {
+    id,
+    origin,
+    causes: @seen[running.session],
+    writes: writes_of(running.operations),
+  })
+
   @seen[running.session].add(id)
-  @apply(running.server else panic("no copy is serving"), id)
+  @apply(origin, id)
 }
 
 // Returns a script with few names in it, so that its steps often collide.
-pub fn random_script(edit rng: random.Rng, step_count: Int) -> Text {
-  var script = ""
+pub fn Model.random_script(self, edit rng: random.Rng, step_count: Int) -> Text {
+  // The script can't know where its writes will be served, so this only guesses each copy's count.
+  var script = "", counts = Map.of(@copy_names, name => (name, Int(@made_at(name).size)))
   for _ in 0..step_count {
-    var names = copy copy_names
+    var names = copy @copy_names
     rng.shuffle(edit names)
     time = pick(edit rng, ["0ms", "3ms", "40ms", "300ms"])
-    script.add(match rng.below(20) {
+    token = random_token(edit rng, counts)
+    script.add(match rng.below(22) {
+      0..=4 if names.size == 1 => "settle"
       0 | 1 => "delay {names[0]} {names[1]} {time}"
       2 => "cut {names[0]} {names[1]}"
       3 | 4 => "heal {names[0]} {names[1]}"
@@ -179,13 +219,29 @@ pub fn random_script(edit rng: random.Rng, step_count: Int) -> Text {
       8 => "wait {time}"
       9 => "show"
       10 => "merge {pick(edit rng, session_names)} {pick(edit rng, session_names)}"
-      else => random_transaction(edit rng, names[0], time)
+      11 | 12 if token is some(ids) => "resume {pick(edit rng, session_names)} {ids}"
+      else => {
+        transaction = random_transaction(edit rng, names[0], time)
+        if transaction.contains("only") and transaction.contains("set") { counts[names[0]] += 1 }
+        transaction
+      }
     })
 
     script.add("\n")
   }
 
   script
+}
+
+// Returns recent commits of some of the copies, in the order that a transcript would print them.
+fn random_token(edit rng: random.Rng, counts: Map<Text, Int>) -> Text? {
+  var ids = List<Text>()
+  for name, count in counts {
+    number = count - rng.below(2)
+    if number >= 1 and rng.below(3) > 0 { ids.push("{name}:{number}") }
+  }
+
+  if ids.is_empty() { none } else { ids.join(",") }
 }
 
 fn random_transaction(edit rng: random.Rng, copy_name: Str, patience: Str) -> Text {
