@@ -1,23 +1,36 @@
-// Checks transcripts against the rules in NOTES.md. It has no tokens or clocks, and calls none of
-// the program's code: it keeps plain sets of commits, and a later write is one later in the script.
+// Checks transcripts against the rules in NOTES.md. It has no tokens, and calls none of the
+// program's code: it keeps plain sets of commits, and a later write is one later in the script.
 import random
+import ./model_links { Links }
 
 const session_names: List<Text> = ["phone", "watch", "billing"]
 const keys: List<Text> = ["bill", "plan", "roaming"]
 
 // `writes` has each value as a transcript spells it.
-data Made { id: Text, origin: Text, causes: Set<Text>, writes: Map<Text, Text> }
+data Made { id: Text, origin: Text, time: Int, causes: Set<Text>, writes: Map<Text, Text> }
 
-// The transaction that's running, and then the copy that serves it.
-data Running { session: Text, allowed: List<Text>, operations: List<Text>, server: Text? = none }
+// The transaction that's running, and then the copy that serves it. `allowed` has the best first.
+data Running {
+  session: Text,
+  allowed: List<Text>,
+  deadline: Int,
+  operations: List<Text>,
+  server: Text? = none,
+}
 
-// `refused` is the commit that was never made, if the last run had to stop for one in a token.
+// - `held`: each copy and commit that has arrived there, but isn't applied.
+// - `step_end`: when the step ends. For a transaction, that's known once it's served or declined.
+// - `refused`: the commit that was never made, if the last run had to stop for one in a token.
 pub type Model {
   copy_names: List<Text>,
   applied: Map<Text, Set<Text>>,
   made: List<Made> = [],
   seen: Map<Text, Set<Text>> = Map.of(session_names, name => (name, Set<Text>())),
   down: Set<Text> = Set(),
+  held: Set<(Text, Text)> = Set(),
+  links: Links = Links(),
+  now: Int = 0,
+  step_end: Int = 0,
   running: Running? = none,
   expected_readings: Deque<Text> = Deque(),
   pub readonly refused: Text? = none,
@@ -28,44 +41,87 @@ pub fn Model.new(copy_names: [Text]) -> Model {
 }
 
 pub fn Model.check_run(edit self, transcript: Str) {
-  @down.clear()
-  @refused = none
+  @start_run()
   for line in transcript.lines() {
     expect @refused is none
     if line.strip_prefix("> ") is some(step) {
+      @finish_step()
       @begin(step)
     } else {
-      (_, event) = line.cut_text("ms  ")
-      @observe((event else panic("each event has a time")).trim())
+      (time, some(event)) = line.cut_text("ms  ") else panic("each event has a time")
+      @pass_time_to(time_in(time))
+      @observe(event.trim())
     }
   }
 
-  expect @expected_readings.is_empty() and @running is none
+  @finish_step()
 }
 
 pub fn Model.has_converged(self) -> Bool { @applied.all((_, ids) => ids.size == @made.size) }
 
-fn Model.begin(edit self, step: Str) {
-  expect @expected_readings.is_empty() and @running is none
+fn time_in(text: Str) -> Int {
+  text.trim().trim_suffix("ms").to_int() else panic("{text} isn't a time")
+}
 
+fn Model.start_run(edit self) {
+  @down.clear()
+  @held.clear()
+  @links = Links()
+  @now = @made.last()?.time else 0
+  @step_end = @now
+  @refused = none
+  for made in copy @made { @broadcast(made) }
+}
+
+fn Model.finish_step(edit self) {
+  expect @expected_readings.is_empty() and @running is none
+  @pass_time_to(@step_end)
+  @expect_nothing_left_by(@now)
+}
+
+// Time only moves on once all has happened that could, so no session waits longer than it must.
+fn Model.pass_time_to(edit self, time: Int) {
+  expect time >= @now
+  if time == @now { return }
+
+  @expect_nothing_left_by(time - 1)
+  if @running is some(running) {
+    expect @best_copy(running) is none and time <= running.deadline
+  }
+
+  @now = time
+}
+
+fn Model.expect_nothing_left_by(self, time: Int) {
+  expect @links.has_delivered_all_by(time)
+  for (name, id) in @held { expect not @is_ready(name, id) }
+}
+
+fn Model.begin(edit self, step: Str) {
   if step.words().list() is ["resume", session, token] { return @resume(session, token) }
 
   (head, body) = step.cut(':')
   words = head.words().list()
-  if body is some(operations) {
-    allowed: List<Text> = if words is [_, "only", name, ..] { [name] } else { @copy_names }
-    @running = Running {
-      session: words[0],
-      allowed,
-      operations: operations.split(';').map(part => Text(part.trim())),
-    }
-
-    return
-  }
+  if body is some(operations) { return @begin_transaction(words, operations) }
 
   match words {
-    ["kill", name] => @down.add(name)
-    ["restart", name] => @down.swap_remove(name)
+    ["delay", a, b, time] => @links.set_delay(a, b, time_in(time))
+    ["cut", a, b] => @links.cut(a, b)
+    ["heal", a, b] if @links.is_cut(a, b) => {
+      @links.heal(a, b)
+      @reconnect(a, b)
+    }
+    ["kill", name] => {
+      @down.add(name)
+      @links.disconnect(name)
+      @held.retain(((holder, _)) => holder != name)
+    }
+    ["restart", name] if @down.has(name) => {
+      @down.swap_remove(name)
+      for other in copy @copy_names { @reconnect(name, other) }
+    }
+    ["wait", time] => @step_end = @now + time_in(time)
+    ["settle"] => @step_end = @links.last_due() else @now
     ["merge", a, b] => {
       both = @seen[a].union(@seen[b])
       @seen[a] = both
@@ -80,6 +136,23 @@ fn Model.begin(edit self, step: Str) {
       }
     }
     else => {}
+  }
+}
+
+fn Model.begin_transaction(edit self, words: [Str], operations: Str) {
+  @now += 1
+  allowed: List<Text> = match words {
+    [_, "only", name, ..] => [name]
+    [_, "at", name, ..] => @copy_names.sorted_by(other => other != name)
+    else => @copy_names
+  }
+
+  [session, .., "wait", patience] = words else panic("each random transaction has a wait")
+  @running = Running {
+    session,
+    allowed,
+    deadline: @now + time_in(patience),
+    operations: operations.split(';').map(part => Text(part.trim())),
   }
 }
 
@@ -105,15 +178,52 @@ fn Model.resume(edit self, session: Str, token: Str) {
   }
 }
 
+// Sends a commit from its origin, if both are up and the other copy lacks it.
+fn Model.send(edit self, made: Made, to: Str) {
+  if @down.has(made.origin) or @down.has(to) or @applied[to].has(made.id) { return }
+  @links.send(made.id, made.origin, to, @now)
+}
+
+fn Model.broadcast(edit self, made: Made) {
+  for name in copy @copy_names { @send(made, name) }
+}
+
+fn Model.reconnect(edit self, a: Str, b: Str) {
+  for made in @made_at(a) { @send(made, b) }
+  for made in @made_at(b) { @send(made, a) }
+}
+
 fn Model.observe(edit self, event: Str) {
-  match event.words().list() {
-    [name, "applies", id, ..] => @apply(name, id.trim_suffix(","))
+  match event.words().map(word => word.trim_suffix(",").trim_suffix(":")) {
+    [name, "applies", id] => {
+      @links.arrive(id, name, @now)
+      @apply(name, id)
+    }
+    [name, "applies", id, "which", "it", "held", "back"] => {
+      expect @held.has((name, id))
+      @held.swap_remove((name, id))
+      @apply(name, id)
+    }
+    [name, "holds", "back", id, ..] => {
+      @links.arrive(id, name, @now)
+      expect not @is_ready(name, id)
+      @held.add((name, id))
+    }
+    [name, "ignores", id, ..] => {
+      @links.arrive(id, name, @now)
+      expect @applied[name].has(id) or @held.has((name, id))
+    }
     [name, "has", "caught", ..] => @serve(name)
-    ["committed", "as", id, ..] => @commit(id.trim_suffix(","))
-    [_, "waits,", ..] => @expect_no_copy_will_do()
-    [_, "is", "declined,", ..] => {
-      @expect_no_copy_will_do()
-      @running = none
+    ["committed", "as", id, ..] => @commit(id)
+    [_, "waits", "until", time, ..] => {
+      running = @running else panic("no transaction is running")
+      expect @best_copy(running) is none and time_in(time) == running.deadline
+    }
+    [_, "is", "declined", ..] => {
+      running = @running.take() else panic("no transaction is running")
+      @expect_nothing_left_by(@now)
+      expect @best_copy(running) is none and @now == running.deadline
+      @step_end = @now
     }
     [key, "is", ..] if keys.any(known => known == key) => {
       expect @expected_readings.pop_front() == event
@@ -131,18 +241,21 @@ fn Model.reading(self, key: Str, order: Size) -> Text {
   "{key} is {@made[order].writes[key]}, from {@made[order].id}"
 }
 
+// Returns whether the copy has this commit's causes, and all that its origin made before it.
+fn Model.is_ready(self, name: Str, id: Str) -> Bool {
+  at = @made.find_where(each => each.id == id) else panic("{id} was never committed")
+  @applied[name].has_all(@made[at].causes)
+    and @made[..at].all(made => made.origin != @made[at].origin or @applied[name].has(made.id))
+}
+
 fn Model.apply(edit self, name: Str, id: Str) {
-  made = @made.first_where(each => each.id == id) else panic("{id} was never committed")
-  expect not @down.has(name) and not @applied[name].has(id)
-  expect @applied[name].has_all(made.causes)
+  expect not @down.has(name) and not @applied[name].has(id) and @is_ready(name, id)
   @applied[name].add(id)
 }
 
-fn Model.expect_no_copy_will_do(self) {
-  running = @running else panic("no transaction is running")
-  for name in running.allowed {
-    expect @down.has(name) or not @applied[name].has_all(@seen[running.session])
-  }
+fn Model.best_copy(self, running: Running) -> Text? {
+  seen = @seen[running.session]
+  running.allowed.first_where(name => not @down.has(name) and @applied[name].has_all(seen))
 }
 
 fn writes_of(operations: [Text]) -> Map<Text, Text> {
@@ -158,8 +271,8 @@ fn writes_of(operations: [Text]) -> Map<Text, Text> {
 
 fn Model.serve(edit self, name: Str) {
   running = @running.take() else panic("no transaction is running")
-  expect running.allowed.any(allowed => allowed == name) and not @down.has(name)
-  expect @applied[name].has_all(@seen[running.session])
+  expect @best_copy(running) == name
+  @step_end = @now
 
   for index, operation in running.operations {
     key = operation.strip_prefix("get ") else continue
@@ -189,15 +302,13 @@ fn Model.commit(edit self, id: Str) {
   running = @running.take() else panic("no transaction is running")
   origin = running.server else panic("no copy is serving")
   expect id == "{origin}:{@made_at(origin).size + 1}"
-  @made.push(Made {
-    id,
-    origin,
-    causes: @seen[running.session],
-    writes: writes_of(running.operations),
-  })
 
+  writes = writes_of(running.operations)
+  made = Made { id, origin, time: @now, causes: @seen[running.session], writes }
+  @made.push(made)
   @seen[running.session].add(id)
   @apply(origin, id)
+  @broadcast(made)
 }
 
 // Returns a script with few names in it, so that its steps often collide.
