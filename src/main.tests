@@ -425,6 +425,31 @@ test "whatever fails during a run, the next one keeps every promise" with scenar
   })
 }
 
+test "whatever fails during a merge or a resume, no device forgets what it was told of"
+    with scenarios {
+  with_store(() => {
+    _ = play("phone at east: set plan gold\nwatch at west: set roaming on")
+    script = "merge phone watch\nresume tv east:1"
+    told = simulate(() => run_command("run db", input: script)).stdout
+
+    power_loss()
+    shown = play("phone: get plan\nwatch: get plan\ntv: get plan")
+    if told.contains("both tokens are now") {
+      for device in ["phone", "watch"] {
+        expect shown.contains("{device} has seen east:1,west:1\n")
+      }
+    }
+
+    if told.contains("tv's token is now") { expect shown.contains("tv has seen east:1\n") }
+
+    // A merge that was cut short gives a device all that the other had seen, or leaves it as it
+    // was.
+    for (device, own) in [("phone", "east:1"), ("watch", "west:1")] {
+      expect [own, "east:1,west:1"].any(token => shown.contains("{device} has seen {token}\n"))
+    }
+  })
+}
+
 test "whatever fails, init makes a whole store or none" with scenarios {
   with_store(() => {
     write_file("look", "show")
