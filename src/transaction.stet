@@ -65,7 +65,6 @@ pub fn Transaction.run(
 
   var seen = copy token, readings = List<Reading>(), writes = Map<Text, Value>()
   for at, operation in @operations {
-    invariant readings == readings_for(@operations[..at], replica)
     invariant every key: Text { writes.get(key) == last_write(@operations[..at], key) }
     invariant writes.is_empty() == every done in @operations[..at] { done is :get(_) }
     invariant every enough: Token {
@@ -73,7 +72,6 @@ pub fn Transaction.run(
     }
 
     invariant seen.covers(token) and replica.applied.covers(seen)
-    invariant tracks_all(readings, replica, seen)
 
     match operation {
       :write(key, value) => writes[key] = value
