@@ -64,28 +64,58 @@ minute (four syncs each) and 130 MB, and opening that store again took 0.3 s.
 
 ## What's proved
 
-- A transaction only runs on a copy that's up and has every commit in its session's token. The choice
-  to wait or decline is only made if no copy that it may use has them.
-- The token then has the commit that the transaction made, and the commit behind each value that it
-  read from the copy. That new commit depends on all of the old token and all that was read, and
-  ranks later than everything on its copy. Adding to a token never removes anything.
-- A copy never has a commit without those that it depends on. For each record that one of its commits
-  wrote, it shows that write or a later one.
-- Merging two tokens gives exactly the commits that either had, and both sessions get them all.
-- Provided that one id never names two commits: a copy that has caught up with a token shows each
-  write in it or a later one, and two copies with the same commits show the same records.
+These hold within a run, for any number of copies and any order of transactions, arrivals, merges,
+kills and restarts. Most are claims on `Store` and its methods, in src/store.stet. A session has *seen*
+a write once it has made it, read it, or been given it by a merge or a token.
+
+- **A session never goes backward.** No read gives anything older than a write to that record that the
+  session has seen, and what it writes is later than all that it has seen.
+  Nothing makes it forget a write, not even a step that fails. "Later" is one order of all commits,
+  by their times, which every copy shares.
+- **A transaction does what it was asked.** Each `get` is answered, in order, with the transaction's
+  own last write or else what the copy shows. Its commit has just the last write to each record, has a
+  new id, and is on that copy when the transaction returns.
+- **No copy shows a commit early, or in part.** A commit depends on all that its session had seen, and
+  a copy never has one without those. For each record that one of its commits wrote, a copy shows that
+  write or a later one.
+- **Copies converge.** An id names the same commit on every copy, and two copies that have every
+  commit show the same records.
+- **A merge loses nothing.** Both sessions then have all that either had seen.
+- **Nothing waits for more than it must.** A token gains only what its session read, wrote or was
+  given, with the earlier commits from the same origins, and never has a commit that wasn't made. No
+  other session's token changes. Unless the disk has failed, a copy holds back no commit that it could
+  apply, and an arrival loses none that it held.
+- **The choice of a copy is right.** A transaction only runs on a copy that's up and has caught up with
+  it. The choice is the preferred copy if that will do, and otherwise the first that will. It's only to
+  wait or decline if none that the session may use will do, and it's to wait just until the deadline.
+- **A change is logged before it counts.** A commit or a token is written and synced before it's
+  applied, and its JSON reads back as it was. Opening a store gives each session all its own commits
+  that are in the logs, even if a crash lost its token.
+
+## Where the proofs stop
+
+- **At the disk.** Nothing proves that a new run finds what the last one logged. So the rules above
+  start again from whatever the logs hold, once that has passed the checks below.
+- **At the engine,** which plays the script. It's proved never to run a transaction on a copy that's
+  behind. That it passes on each step as written, makes the choice again after each arrival, sends
+  every commit, keeps the clock and prints what the store returned is only tested.
+- The claims are about calls that return or fail. They don't rule out a panic or an endless loop.
 
 ## What's checked at run time
 
 Opening a store checks each record's checksum, that each log is in an order that its copy could have
 applied, that the logs agree on what each id names, and that no copy has lost a commit of its own
-which another copy or a session has seen.
+which another copy or a session has seen. Restarting a copy checks that its log has just the commits
+that it had when it was killed, and `resume` checks that its token's commits were made. If a check
+fails, the run stops. The proofs rely on these checks.
 
 ## What's only tested
 
-- That the whole program keeps the rules in NOTES.md. Random scripts with kills, cuts and merges are
-  compared with a model that has no tokens. That covers what the proofs leave out: that ids aren't
-  reused, that commits arrive and held ones are released, that the last write in the script wins, and
-  that a transaction writes what it was asked to and reads its own writes.
-- Recovery from a kill, a power cut or a failing disk, and two runs at once.
-- Reading scripts, and the transcript's wording.
+- That the whole program keeps the rules in NOTES.md, from one run to the next. Random scripts with
+  every kind of step, on 1, 2, 3 and 5 copies and with power cuts between runs, are compared with a
+  model that has no tokens. It checks each value that's shown, that the last write in the script wins,
+  which copy serves, and the millisecond at which each commit arrives and each wait ends.
+- Recovery from a kill, a power cut or a failing disk, during a transaction, a merge or a `resume`, and
+  two runs at once.
+- That a sound store always opens, and that a sound copy always restarts.
+- Reading scripts and logs, and the transcript's wording.

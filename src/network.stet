@@ -2,7 +2,7 @@
 import ./commit { Time }
 import ./token { CommitId, CopyIndex }
 
-// A length of time in a script. It's bounded so that no script can use up the store's clock.
+// A length of time in a script. It's bounded so that using up the clock takes millions of steps.
 pub type Milliseconds = u32
 
 const default_delay: Milliseconds = 100
