@@ -55,3 +55,12 @@ test "a whole record that makes no sense is damage, even if it's the last" {
 test "a missing log isn't taken for an empty one" {
   expect recover() fails io.Error { reason: :missing, .. }
 }
+
+test "a record that's added after a log was replayed isn't cut off" {
+  Fs.files["log"] = copy three_lines.bytes
+  (_, ending) = recover()
+  io.append_lines("log", line_of("four"))
+
+  expect open("log", ending) fails io.Error { reason: :changed, .. }
+  expect recover().0 == ["one", "two", "three", "four"]
+}
