@@ -1,5 +1,8 @@
 // These tests run the real main on a simulated machine.
+import file_details
+import io
 import random
+import sim
 import server/scenarios {
   CommandResult, check_all_or_nothing, check_concurrent, power_loss, read_file, remove_file,
   run_command, write_file,
@@ -471,5 +474,36 @@ test "two runs at once act as if one ran after the other" (first: Concurrent, se
     write_file("second", second.script)
     write_file("look", "show")
     check_concurrent("run db first", "run db second", reads: ["run db look"])
+  })
+}
+
+// Pauses a run before each of its file operations in turn, and calls `meanwhile` during the pause.
+fn run_with_pause(script: Str, meanwhile: concurrent fn()) -> CommandResult {
+  last_operation = 150
+  operation = each(1..=last_operation)
+  (result, paused) = sim.pause_at_file_operation(
+    operation,
+    1m,
+    () => run_command("run db", input: script),
+    _ => meanwhile(),
+  )
+
+  if operation == last_operation { expect paused is none }  // So no operation was left out.
+  result
+}
+
+test "no commit is lost when a second folder shares the store's files" with scenarios {
+  with_store(() => {
+    io.make_folders("twin")
+    for name in io.list_names("db") { file_details.make_hard_link("db/{name}", "twin/{name}") }
+
+    first = run_with_pause("ann at east: set plan gold", () => {
+      write_file("told", run_command("run twin", input: "bob at east: set bill 30").stdout)
+    })
+
+    told = first.stdout + (read_file("told") else "")
+    shown = play("ann: get plan\nbob: get bill")
+    expect told.contains("committed as")
+    expect shown.count(", from east:") == told.count("committed as")
   })
 }
