@@ -13,8 +13,9 @@ pub Damaged is Shown {
   fn text(self) -> LogLine { "{@file} is damaged at line {@line}" }
 }
 
-// Where a log's whole records end, and how many bytes of an unfinished one follow them.
-pub data Ending { size: Size, torn_bytes: Size }
+// Where a log's whole records end, and how many bytes of an unfinished one follow them. That's
+// only so while the file is as `stat` found it.
+pub data Ending { size: Size, torn_bytes: Size, stat: io.Stat }
 
 pub unique type LogFile { appender: io.Appender }
 
@@ -36,7 +37,8 @@ pub fn record_in(line: [u8]) -> [u8]? {
 // Passes each record to `accept`, which returns false if it makes no sense. This changes nothing.
 pub fn replay(path: Path, accept: fn([u8]) -> Bool) -> Ending {
   file = io.open(path)
-  size = file.size()
+  stat = file.stat()
+  size = Size(stat.size)
   var reader = file.reader(max_bytes: size), at: Size = 0, line_number = 0
   while reader.read_until('\n') is some(line) {
     line_number += 1
@@ -53,14 +55,16 @@ pub fn replay(path: Path, accept: fn([u8]) -> Bool) -> Ending {
     at = end
   }
 
-  Ending { size: at, torn_bytes: size - at }
+  Ending { size: at, torn_bytes: size - at, stat }
 }
 
-// Opens a log that has been replayed, and cuts off its unfinished record.
+// Opens a log that has been replayed, and cuts off its unfinished record. It refuses a log that
+// has changed since, or it would cut off records that it never read.
 pub fn open(path: Path, ending: Ending) -> LogFile {
   claim if succeeds { io.Appender.sync returned _ }
 
   var appender = io.open_appender(path)
+  if appender.file.stat() != ending.stat { fail io.error(path, :changed) }
   appender.cut_to(ending.size)
 
   // A run that was killed may have left a record that reads back but isn't on the disk yet.
