@@ -507,3 +507,17 @@ test "no commit is lost when a second folder shares the store's files" with scen
     expect shown.count(", from east:") == told.count("committed as")
   })
 }
+
+test "a log that's a link to another is refused, and not waited for" with scenarios {
+  with_store(() => {
+    remove_file("db/copy-west.log")
+    if each(true, false) {
+      file_details.make_hard_link("db/copy-east.log", "db/copy-west.log")
+    } else {
+      file_details.make_symlink("copy-east.log", "db/copy-west.log")
+    }
+
+    expect run_command("run db", input: "show")
+      == failure(1, `"db/copy-west.log" is already in use. Is it a link to another log?`)
+  })
+}
