@@ -19,6 +19,9 @@ Command is cli.Cli
 const store_failed: u8 = 1
 const bad_input: u8 = 2
 
+// Runs take turns by the store's lock. None waits long for a log, which it might hold itself.
+claim before io.open_appender(wait: limit) { limit <= 1m }
+
 fn init(folder: Path, take names: Names) -> u8 {
   store.create(folder, Copies { names }) catch e { return io.report(store_failed, "neverold: {e}") }
   0
