@@ -7,10 +7,19 @@ import io
 
 const checksum_digits = 8
 
+// Whoever opens a log has its store's lock, so only a run that's just ending should still hold it.
+const lock_wait = 5s
+
 pub data Damaged { file: Text, line: Int }
 
 pub Damaged is Shown {
   fn text(self) -> LogLine { "{@file} is damaged at line {@line}" }
+}
+
+pub data InUse { file: Text }
+
+pub InUse is Shown {
+  fn text(self) -> LogLine { "{@file} is already in use. Is it a link to another log?" }
 }
 
 // Where a log's whole records end, and how many bytes of an unfinished one follow them. That's
@@ -63,7 +72,14 @@ pub fn replay(path: Path, accept: fn([u8]) -> Bool) -> Ending {
 pub fn open(path: Path, ending: Ending) -> LogFile {
   claim if succeeds { io.Appender.sync returned _ }
 
-  var appender = io.open_appender(path)
+  var appender = io.open_appender(path, wait: lock_wait) catch io.Error {
+    reason: :busy,
+    path: file,
+    ..,
+  } {
+    fail InUse { file }
+  }
+
   if appender.file.stat() != ending.stat { fail io.error(path, :changed) }
   appender.cut_to(ending.size)
 

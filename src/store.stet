@@ -26,12 +26,12 @@ pub type Slot = up(Node) | down(had: Replica)
 // - `repairs`: what opening the store dropped, for the transcript.
 pub unique type Store {
   folder: Path,
-  lock: io.Lock,
   pub readonly copies: Copies,
   pub readonly slots: List<Slot>,
   pub readonly sessions: Sessions,
   pub readonly made: Token,
   pub readonly repairs: List<Repair>,
+  lock: io.Lock,  // This is last, so that the logs are closed before the next run starts.
 }
   claim every slot in @slots {
     if slot is :up(up) { up.copy_count == @slots.size }
