@@ -5,7 +5,7 @@ import random
 import sim
 import server/scenarios {
   CommandResult, check_all_or_nothing, check_concurrent, power_loss, read_file, remove_file,
-  run_command, write_file,
+  run_command, start_command, wait, write_file,
 }
 import ./model { Model }
 
@@ -519,5 +519,24 @@ test "a log that's a link to another is refused, and not waited for" with scenar
 
     expect run_command("run db", input: "show")
       == failure(1, `"db/copy-west.log" is already in use. Is it a link to another log?`)
+  })
+}
+
+// Moves the store aside, and makes one in its place whose copies are in another order.
+fn replace_store() {
+  io.rename("db", "old")
+  expect run_command("init db west east") == CommandResult {}
+}
+
+test "a script isn't played on a store that replaced the one it was read for" with scenarios {
+  with_store(() => {
+    waiting = start_command("run db")
+    wait(1s)
+    replace_store()
+    waiting.type_text("ann only {each("east", "north")}: set plan gold\n")
+    waiting.close_input()
+
+    expect waiting.wait_for_exit(1m) == 1 and waiting.stdout() == ""
+    expect waiting.stderr() == "neverold: \"db/copies\": it has changed since it was read\n"
   })
 }
