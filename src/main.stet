@@ -29,6 +29,9 @@ fn init(folder: Path, take names: Names) -> u8 {
 
 // The whole script is checked before any of it runs, so a mistake in it changes nothing.
 fn run(folder: Path, script_path: Path?) -> u8 {
+  // A name in the script means the copy that has that name in the store it's played on.
+  claim before engine.play(opened, _) { last script.parse(_, opened.copies) returned _ }
+
   copies = store.read_copies(folder) catch e { return io.report(store_failed, "neverold: {e}") }
   text = read_script(script_path) catch e { return io.report(bad_input, "neverold: {e}") }
   lines = script.parse(text, copies) catch e {
