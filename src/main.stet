@@ -39,7 +39,10 @@ fn run(folder: Path, script_path: Path?) -> u8 {
     return io.report(bad_input, "neverold: line {e.line}, column {e.column}: {message}")
   }
 
-  engine.play(store.open(folder), lines) catch e { return io.report(store_failed, "neverold: {e}") }
+  engine.play(store.open(folder, copies), lines) catch e {
+    return io.report(store_failed, "neverold: {e}")
+  }
+
   0
 }
 

@@ -191,8 +191,9 @@ pub fn read_copies(folder: Path) -> Copies {
 }
 
 // Starts every copy from its log. No file is changed until all are known to agree.
-pub fn open(folder: Path) -> Store {
-  claim if succeeds { result.holds_nothing_ready() }
+// `copies` is what the caller read before it had the lock, so the store may have been replaced.
+pub fn open(folder: Path, copies: Copies) -> Store {
+  claim if succeeds { result.copies == copies and result.holds_nothing_ready() }
 
   // Each session has all its own commits, even one whose token a crash kept from being saved.
   claim if succeeds {
@@ -202,7 +203,8 @@ pub fn open(folder: Path) -> Store {
   }
 
   lock = io.lock("{folder}/")
-  copies = read_copies(folder)
+  if read_copies(folder) != copies { fail io.error(copies_path(folder), :changed) }
+
   logs = copies.names.map(name => node.recover(copy_path(folder, name), copies.names.size))
   saved = sessions.recover(sessions_path(folder), copies.names.size)
 

@@ -3,13 +3,14 @@ import ./transaction { Operation }
 
 with Fs, Disk, FileInfo, FileControl = FakeDisk.new()
 
+const east_and_west = Copies { names: ["east", "west"] }
 const east = 0
 const first_commit = CommitId { origin: east, number: 1 }
 
 // Makes a store in which ann has committed one write at east.
 fn create_with_plan(folder: Path, plan: Str) {
-  create(folder, Copies { names: ["east", "west"] })
-  var store = open(folder)
+  create(folder, east_and_west)
+  var store = open(folder, east_and_west)
   operations: List<Operation> = [:write("plan", :text(plan))]
   _ = store.execute(Transaction { session: "ann", operations }, east, 1)
 }
@@ -18,7 +19,7 @@ test "a commit and its session's token survive a power cut" {
   create_with_plan("db", "gold")
   Disk.restart(each(0..10))
 
-  store = open("db")
+  store = open("db", east_and_west)
   token = store.sessions.tokens.of("ann")
   expect token.has(first_commit) and store.made == token
   expect store.statuses() == [:up(token), :up(Token.empty())]
@@ -29,7 +30,7 @@ test "a session gets back a commit whose token a crash tore" {
   create_with_plan("db", "gold")
   Fs.files["db/sessions.log"].truncate(20)
 
-  store = open("db")
+  store = open("db", east_and_west)
   expect store.sessions.tokens.of("ann").has(first_commit)
   expect store.repairs == [Repair { file: "sessions.log", torn_bytes: 20 }]
 }
@@ -39,7 +40,12 @@ test "a log that has lost a commit which a session saw is refused, and left as i
   size = each(0, 20)
   Fs.files["db/copy-east.log"].truncate(size)
 
-  expect open("db") fails LostCommit { file: "copy-east.log", commit: "east:1", known_to: "ann" }
+  expect open("db", east_and_west) fails LostCommit {
+    file: "copy-east.log",
+    commit: "east:1",
+    known_to: "ann",
+  }
+
   expect io.read("db/copy-east.log").size == size
 }
 
@@ -47,18 +53,18 @@ test "two logs that give one id to different commits are refused" {
   create_with_plan("db", "gold")
   create_with_plan("other", "basic")
   io.copy_file("other/copy-east.log", "db/copy-west.log")
-  expect open("db") fails LostCommit { commit: "east:1", known_to: "west", .. }
+  expect open("db", east_and_west) fails LostCommit { commit: "east:1", known_to: "west", .. }
 }
 
 test "a list of copies that was edited is refused" {
   create_with_plan("db", "gold")
   io.save("db/copies", io.read_text("db/copies").replace(`"east","west"`, `"west","east"`))
-  expect open("db") fails Damaged { line: 1, .. }
+  expect open("db", east_and_west) fails Damaged { line: 1, .. }
 }
 
 test "a restarted copy is read from its log, which mustn't have changed" {
   create_with_plan("db", "gold")
-  var store = open("db")
+  var store = open("db", east_and_west)
   expect store.kill(east) == 0 and store.statuses()[east] == :down
   expect store.restart(east).has(first_commit) and store.is_up(east)
 
@@ -70,7 +76,7 @@ test "a restarted copy is read from its log, which mustn't have changed" {
 test "a copy isn't restarted from a log that gives its ids to other commits" {
   create_with_plan("db", "gold")
   create_with_plan("other", "basic")
-  var store = open("db")
+  var store = open("db", east_and_west)
   _ = store.kill(east)
   io.copy_file("other/copy-east.log", "db/copy-east.log")
   expect store.restart(east) fails io.Error { reason: :changed, .. }
