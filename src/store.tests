@@ -82,3 +82,13 @@ test "a copy isn't restarted from a log that gives its ids to other commits" {
   expect store.restart(east) fails io.Error { reason: :changed, .. }
   expect not store.is_up(east)
 }
+
+test "a copy isn't restarted from a store that has taken its own store's place" {
+  create("db", east_and_west)
+  var store = open("db", east_and_west)
+  _ = store.kill(east)
+  io.rename("db", "old")
+  create("db", Copies { names: ["west", "east"] })
+  expect store.restart(east) fails io.Error { reason: :changed, .. }
+  expect not store.is_up(east)
+}
