@@ -524,7 +524,7 @@ test "a log that's a link to another is refused, and not waited for" with scenar
 
 // Moves the store aside, and makes one in its place whose copies are in another order.
 fn replace_store() {
-  io.rename("db", "old")
+  io.rename("db", "old") catch e { panic("{e}") }
   expect run_command("init db west east") == CommandResult {}
 }
 
@@ -538,5 +538,16 @@ test "a script isn't played on a store that replaced the one it was read for" wi
 
     expect waiting.wait_for_exit(1m) == 1 and waiting.stdout() == ""
     expect waiting.stderr() == "neverold: \"db/copies\": it has changed since it was read\n"
+  })
+}
+
+test "whenever a store is replaced, a run plays on the new one in full or not at all"
+    with scenarios {
+  with_store(() => {
+    result = run_with_pause("kill east\nrestart east\nann at east: set plan gold", replace_store)
+    shown = play("ann: get plan")
+    if not shown.contains("plan is not set") {
+      expect result.exit_code == 0 and shown.contains(`plan is "gold", from east:1`)
+    }
   })
 }
