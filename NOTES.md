@@ -38,6 +38,7 @@ SPEC.md is a brief, so these were decided without the owner.
 - `resume` stops the run if its token has a commit that the store never made, since the session would
   otherwise go on without its guarantees. A token doesn't say which store it came from.
 - A store's copies are fixed by `init`. A second run on a store waits for the first to end.
+- If a store is replaced during a run, the run never mixes the two. It stops if it would have to.
 - Each log has to be a file of its own. A run stops if a log changes while the store is being opened,
   or if something else holds its lock for 5 s, as happens when it's a link to another log.
 - A commit that was saved just before a crash counts as its session's, though it was never reported.

@@ -5,6 +5,7 @@
 part store_proofs
 
 import error
+import file_details
 import io
 import json
 import ./commit { Commit, Stamp, Time, equal_commits_chain }
@@ -232,6 +233,8 @@ pub fn open(folder: Path, copies: Copies) -> Store {
   repairs.retain(repair => repair.torn_bytes > 0)
 
   var started = sessions.start(sessions_path(folder), saved)
+  check_in_place(folder, lock)
+
   prove every slot in slots { made.covers(slot.replica().applied) } by {
     covers_if_it_has_each(made, slot.replica().applied)
   }
@@ -244,6 +247,14 @@ pub fn open(folder: Path, copies: Copies) -> Store {
   }
 
   Store { folder, lock, copies, slots, sessions: started, made, repairs }
+}
+
+// Files are found by name, so they're only this store's while the folder is the one that's locked.
+fn check_in_place(folder: Path, lock: io.Lock) {
+  locked = file_details.metadata_of(lock.file)
+  is_same =
+    io.stat(folder) is some(found) and found.device == locked.device and found.inode == locked.inode
+  if not is_same { fail io.error(folder, :changed) }
 }
 
 // Returns the commits that are in their own origin's log.
@@ -493,8 +504,11 @@ pub fn Store.restart(edit self, index: CopyIndex) -> Token {
   if log.replica != had or log.ending.torn_bytes > 0 { fail io.error(path, :changed) }
 
   applied = copy log.replica.applied
+  started = node.start(path, @slots.size, log)
+  check_in_place(@folder, @lock)
+
   spec before = self
-  @slots[index] = :up(node.start(path, @slots.size, log))
+  @slots[index] = :up(started)
   prove every id: CommitId { @slots[index].find(id) == before.slots[index].find(id) }
   prove every id: CommitId { @commit(id) == before.commit(id) }
   prove every at in 0..@slots.size {
