@@ -92,3 +92,16 @@ test "a copy isn't restarted from a store that has taken its own store's place" 
   expect store.restart(east) fails io.Error { reason: :changed, .. }
   expect not store.is_up(east)
 }
+
+test "a commit whose sync failed, but which a later run shows, survives a power cut" {
+  create("db", east_and_west)
+  var failing = open("db", east_and_west)
+  Fs.failing_changes = [1, 0]  // The record is written, but can't be synced or cut off again.
+  write = Transaction { session: "ann", operations: [:write("plan", :text("gold"))] }
+  expect failing.execute(write, east, 1) fails io.Error { .. }
+  _ = take failing
+
+  expect open("db", east_and_west).made.has(first_commit)
+  Disk.restart(each(0..10))
+  expect open("db", east_and_west).made.has(first_commit)
+}
