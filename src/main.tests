@@ -4,8 +4,8 @@ import io
 import random
 import sim
 import server/scenarios {
-  CommandResult, check_all_or_nothing, check_concurrent, power_loss, read_file, remove_file,
-  run_command, start_command, wait, write_file,
+  CommandResult, check_all_or_nothing, check_concurrent, main_host, power_loss, read_file,
+  remove_file, run_command, start_command, wait, write_file,
 }
 import ./model { Model }
 
@@ -549,5 +549,27 @@ test "whenever a store is replaced, a run plays on the new one in full or not at
     if not shown.contains("plan is not set") {
       expect result.exit_code == 0 and shown.contains(`plan is "gold", from east:1`)
     }
+  })
+}
+
+test "what a run shows survives a power cut, wherever the disk failed in the run before"
+    with scenarios {
+  set_time_limit(120s)
+  with_store(() => {
+    _ = play("cy: set plan basic; set price 10\nsettle")
+
+    // Two changes in a row fail, so the first can't be undone.
+    last_change = 70
+    change = each(0..=last_change)
+    main_host().edit_disk(disk => { disk.failing_changes = [change, 0] })
+    result = run_command("run db", input: plan_change)
+    if change == last_change { expect result.exit_code == 0 }  // So no change was left out.
+    main_host().edit_disk(disk => { disk.failing_changes = [] })
+
+    look = "settle\nbob: get plan; get bill\nshow"
+    _ = play(look)
+    before = play(look)
+    power_loss()
+    expect play(look) == before
   })
 }
