@@ -42,7 +42,9 @@ SPEC.md is a brief, so these were decided without the owner.
 - Each log has to be a file of its own. A run stops if a log changes while the store is being opened,
   or if something else holds its lock for 5 s, as happens when it's a link to another log.
 - A commit that was saved just before a crash counts as its session's, though it was never reported.
+- After a run that failed or was killed, the next one first copies each log, so it needs as much free
+  space as the largest takes.
 - A bad last line in a log is taken for an unfinished write: it's dropped, and the transcript says so.
-  A bad line anywhere else stops the store from opening, and no file is changed.
+  A bad line anywhere else stops the store from opening, and no record is changed.
 - If something other than a crash spoils or removes the end of sessions.log, sessions keep their own
   writes, but may forget the reads and merges that those lines recorded.

@@ -62,6 +62,9 @@ checksum and a JSON record, and is synced before the transcript reports it. Logs
 and a run holds them in memory. On one machine, 100,000 writing transactions on three copies took a
 minute (four syncs each) and 130 MB, and opening that store again took 0.3 s.
 
+The empty file `unfinished` means that a run is going on, or that the last one stopped early. Leave it
+there. It tells the next run to copy each log, which makes sure that all of it is on the disk.
+
 ## What's proved
 
 These hold within a run, for any number of copies and any order of transactions, arrivals, merges,

@@ -32,6 +32,8 @@ pub fn play(take opened: Store, lines: [Line]) {
     // If this run is killed, its transcript shows how far it got. Lost output is reported at exit.
     _ = Stdout.flush()
   }
+
+  engine.store.close()
 }
 
 fn Engine.take_step(edit self, step: Step) {

@@ -67,6 +67,13 @@ pub fn replay(path: Path, accept: fn([u8]) -> Bool) -> Ending {
   Ending { size: at, torn_bytes: size - at, stat }
 }
 
+// Puts all that a log reads as on the disk, by copying it to a new file. A sync wouldn't do: a
+// record whose sync once failed still reads back, but no later sync saves it.
+pub fn rewrite(path: Path) {
+  file = io.open(path)
+  io.save_with(path, add => file.read_with(add))
+}
+
 // Opens a log that has been replayed, and cuts off its unfinished record. It refuses a log that
 // has changed since, or it would cut off records that it never read.
 pub fn open(path: Path, ending: Ending) -> LogFile {
@@ -82,8 +89,6 @@ pub fn open(path: Path, ending: Ending) -> LogFile {
 
   if appender.file.stat() != ending.stat { fail io.error(path, :changed) }
   appender.cut_to(ending.size)
-
-  // A run that was killed may have left a record that reads back but isn't on the disk yet.
   appender.sync()
   LogFile { appender }
 }

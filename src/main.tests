@@ -428,6 +428,18 @@ test "whatever fails during a run, the next one keeps every promise" with scenar
   })
 }
 
+test "only a run that stops early leaves the next one to rewrite the logs" with scenarios {
+  with_store(() => {
+    expect run_command("run db", input: "resume tv east:1").exit_code == 1
+    expect io.exists("db/unfinished")
+
+    _ = play("ann: set plan gold")
+    before = io.stat("db/copy-east.log")
+    _ = play("ann: get plan")
+    expect io.stat("db/copy-east.log") == before and not io.exists("db/unfinished")
+  })
+}
+
 test "whatever fails during a merge or a resume, no device forgets what it was told of"
     with scenarios {
   with_store(() => {

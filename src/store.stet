@@ -2,6 +2,9 @@
 // - `copies`: one record, with the names of the copies.
 // - `copy-NAME.log`: the commits that this copy has applied, in that order.
 // - `sessions.log`: a session's token, each time that it changed.
+//
+// The empty file `unfinished` is there from the start of a run until it ends well. It needn't
+// survive a power cut, since after one, all that reads back is on the disk.
 part store_proofs
 
 import error
@@ -160,6 +163,7 @@ const sessions_file = "sessions.log"
 fn copy_file(name: Str) -> Text { "copy-{name}.log" }
 
 fn copies_path(folder: Path) -> Path { "{folder}/copies" }
+fn unfinished_path(folder: Path) -> Path { "{folder}/unfinished" }
 fn sessions_path(folder: Path) -> Path { "{folder}/{sessions_file}" }
 fn copy_path(folder: Path, name: Str) -> Path { "{folder}/{copy_file(name)}" }
 
@@ -191,7 +195,7 @@ pub fn read_copies(folder: Path) -> Copies {
   found else fail Damaged { file: "copies", line: 1 }
 }
 
-// Starts every copy from its log. No file is changed until all are known to agree.
+// Starts every copy from its log. No record is changed until all are known to agree.
 // `copies` is what the caller read before it had the lock, so the store may have been replaced.
 pub fn open(folder: Path, copies: Copies) -> Store {
   claim if succeeds { result.copies == copies and result.holds_nothing_ready() }
@@ -206,12 +210,14 @@ pub fn open(folder: Path, copies: Copies) -> Store {
   lock = io.lock("{folder}/")
   if read_copies(folder) != copies { fail io.error(copies_path(folder), :changed) }
 
+  if io.exists(unfinished_path(folder)) { rewrite_logs(folder, copies) }
   logs = copies.names.map(name => node.recover(copy_path(folder, name), copies.names.size))
   saved = sessions.recover(sessions_path(folder), copies.names.size)
 
   made = made_in(logs)
   check_logs_agree(logs, copies)
   check_tokens(saved.tokens, made, copies)
+  _ = io.open_to_write(unfinished_path(folder), durable: false)
 
   spec recovered = logs
   var repairs = List<Repair>(), slots = List<Slot>()
@@ -247,6 +253,20 @@ pub fn open(folder: Path, copies: Copies) -> Store {
   }
 
   Store { folder, lock, copies, slots, sessions: started, made, repairs }
+}
+
+// A run that failed or was killed may have left a record that reads back but isn't on the disk.
+fn rewrite_logs(folder: Path, copies: Copies) {
+  for name in copies.names { log_file.rewrite(copy_path(folder, name)) }
+  log_file.rewrite(sessions_path(folder))
+}
+
+// Ends a run in which nothing failed. If this does, the next run just rewrites the logs.
+pub fn Store.close(take self) {
+  {
+    check_in_place(@folder, @lock)
+    io.remove(unfinished_path(@folder), durable: false)
+  } catch _ {}
 }
 
 // Files are found by name, so they're only this store's while the folder is the one that's locked.
