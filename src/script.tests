@@ -83,3 +83,9 @@ test "a damaged line is refused or read, and never panics" (position: u8, junk: 
   at = Int(position) % line.size
   _ = mistake_in(line[..at] + junk + each("", line[at..]))
 }
+
+test "half a surrogate pair is a mistake, since different keys would read alike" {
+  key = each(`"\ud83d"`, `"\ude00"`, `"plan \ud83d!"`)
+  expect mistake_in("ann: get {key}") == "1:10 this string has a bad escape or a control character"
+  expect step_of(`ann: get "\ud83d\ude00"`) == step_of(`ann: get "😀"`)
+}
