@@ -137,8 +137,9 @@ fn read_text(edit input: Scanner, what: Str) -> Text {
     _ = input.eat("\\\"") or input.eat("\\\\") or input.eat("\\")
   }
 
-  json.try_decode<Text>(input.text_since(start))
-    else fail input.error_at(start, "this string has a bad escape or a control character")
+  json.decode_strict<Text>(input.text_since(start)) catch _ {
+    fail input.error_at(start, "this string has a bad escape or a control character")
+  }
 }
 
 fn read_session(edit input: Scanner) -> Text {
