@@ -89,3 +89,7 @@ test "half a surrogate pair is a mistake, since different keys would read alike"
   expect mistake_in("ann: get {key}") == "1:10 this string has a bad escape or a control character"
   expect step_of(`ann: get "\ud83d\ude00"`) == step_of(`ann: get "😀"`)
 }
+
+test "the token of a session that has seen nothing can be resumed" {
+  expect mistake_in("resume tv nothing") == "none"
+}
