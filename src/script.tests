@@ -35,11 +35,14 @@ test "other steps begin with a keyword" {
   expect mistake_in("delay east east 5ms") == "1:12 a link joins two different copies"
 }
 
-test "a token that the transcript printed reads back" (east: u32, west: u32) {
+test "a token that the transcript printed reads back" (first: u32?, second: u32?) {
+  copies = Copies { names: [each("east", "nothing", "nothing-2", "7"), "west"] }
   var token = Token.empty()
-  token.include(CommitId { origin: 1, number: Int(west) + 1 })
-  if east > 0 { token.include(CommitId { origin: 0, number: east }) }
-  expect step_of("resume tv {east_and_west.token_text(token)}") == :resume("tv", token)
+  for origin, count in [first, second] {
+    if count is some(earlier) { token.include(CommitId { origin, number: Int(earlier) + 1 }) }
+  }
+
+  expect parse("resume tv {copies.token_text(token)}", copies)[0].step == :resume("tv", token)
 }
 
 test "a bad token, or a session with a step's name, is a mistake" {
