@@ -158,6 +158,13 @@ fn read_session(edit input: Scanner) -> Text {
 
 // Reads a token as the transcript prints it.
 fn read_token(edit input: Scanner, copies: Copies) -> Token {
+  // A copy may be called nothing too, but then a colon follows.
+  var ahead = copy input
+  if ahead.eat_keyword("nothing", name_chars) and not ahead.eat_token(":") {
+    input = ahead
+    return Token.empty()
+  }
+
   var token = Token.empty()
   loop {
     origin = read_copy(edit input, copies)
