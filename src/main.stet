@@ -5,7 +5,10 @@ import io
 import system
 import ./copies { Copies, Names }
 import ./engine
+import ./node
+import ./replica
 import ./script
+import ./sessions
 import ./store
 
 // A replicated record store that serves each session only from copies that have caught up with it.
@@ -21,6 +24,10 @@ const bad_input: u8 = 2
 
 // Runs take turns by the store's lock. None waits long for a log, which it might hold itself.
 claim before io.open_appender(wait: limit) { limit <= 1m }
+
+// A commit or a token only takes effect through the method that logs it, or as a log is read.
+claim never uses replica.Replica.apply except [node.Node.apply, node.recover]
+claim never uses sessions.Tokens.add except [sessions.Sessions.record, sessions.recover]
 
 fn init(folder: Path, take names: Names) -> u8 {
   store.create(folder, Copies { names }) catch e { return io.report(store_failed, "neverold: {e}") }
