@@ -5,10 +5,24 @@ SPEC.md is a brief, so these were decided without the owner.
 
 - **What is a "later" write, when two copies take writes to one record without hearing of each
   other?** The one that the script made last wins, on every copy. Nothing is refused for a conflict,
-  so two sessions that read a record and then write it may overwrite each other.
+  so two sessions that read a record and then write it may overwrite each other. If Ann moves to gold
+  at east, and billing then reads basic at west and writes it back, Ann is shown basic again. The
+  alternative is to give each record one copy that takes its writes, and decline when that's down.
 - **Are the copies separate processes?** No. One process runs them all, each with a file of its own,
   on a simulated network and clock, so that a script always gives the same transcript.
 - **Does a session outlast a run?** Yes. The store keeps each session's token under its name.
+- **What should happen when the end of sessions.log is lost?** If something other than a crash spoils
+  or removes it, the store opens. Sessions keep their own writes, but forget the reads and merges in
+  those lines, so one may be shown the old plan. Whole lines go unnoticed, and a spoiled newline drops
+  the two records around it as one unfinished write. The alternative is a second copy of the tokens,
+  for one more sync in each transaction.
+- **Should a damaged log be mended from the other copies?** It isn't. If a copy loses even its last
+  commit of its own, the store won't open, though another copy may have that commit.
+- **Must the store open on a disk that leaves garbage after a power cut?** It may not. If an unfinished
+  record has a stray newline in it, the log counts as damaged until someone cuts that end off. The
+  alternative is to drop every bad line at a log's end, which would also drop real damage there.
+- **Should a token say which store it came from?** It doesn't. So `resume` takes another store's token
+  if this store has commits with those ids, and the session then gets none of what it saw there.
 
 ## Rules that must always hold
 1. I always see my own committed writes, or later ones.
@@ -36,7 +50,7 @@ SPEC.md is a brief, so these were decided without the owner.
 - A time in a script is at most 4,294,967,295 ms. It takes over 16 million waits of that length, in one
   run or several, to use up the clock, and the run then stops with exit code 101.
 - `resume` stops the run if its token has a commit that the store never made, since the session would
-  otherwise go on without its guarantees. A token doesn't say which store it came from.
+  otherwise go on without its guarantees.
 - A store's copies are fixed by `init`. A second run on a store waits for the first to end.
 - If a store is replaced during a run, the run never mixes the two. It stops if it would have to.
 - Each log has to be a file of its own. A run stops if a log changes while the store is being opened,
@@ -46,5 +60,3 @@ SPEC.md is a brief, so these were decided without the owner.
   space as the largest takes.
 - A bad last line in a log is taken for an unfinished write: it's dropped, and the transcript says so.
   A bad line anywhere else stops the store from opening, and no record is changed.
-- If something other than a crash spoils or removes the end of sessions.log, sessions keep their own
-  writes, but may forget the reads and merges that those lines recorded.

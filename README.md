@@ -36,7 +36,8 @@ used or refuses a token, and 2 for a bad command line or script, none of which i
 
 ## Scripts
 
-Each line is a step, and `#` begins a comment. Times, such as `50ms` or `2s`, are simulated.
+Each line is a step, and `#` begins a comment, unless it's inside a key or a value. Times, such as
+`50ms` or `2s`, are simulated.
 
 | Step | What it does |
 |-|-|
@@ -53,7 +54,11 @@ Each line is a step, and `#` begins a comment. Times, such as `50ms` or `2s`, ar
 | `show` | Lists each copy's records, and the commits that it holds back |
 
 Names of copies and sessions are made of a to z, digits, `-` and `_`. A key or a value is one word of
-ASCII, or any text as a JSON string, as in `set plan "Gold Plus"`.
+ASCII, or any text as a JSON string, as in `set plan "Gold Plus"`. An escape for half a surrogate pair
+is a mistake.
+
+Each `cut` and `kill` looks at every commit that's on its way, and each `restart` reads a whole log. So
+a script with tens of thousands of them can take minutes.
 
 ## Files
 
@@ -100,8 +105,9 @@ a write once it has made it, read it, or been given it by a merge or a token.
 - **At the disk.** Nothing proves that a new run finds what the last one logged. So the rules above
   start again from whatever the logs hold, once that has passed the checks below.
 - **At the engine,** which plays the script. It's proved never to run a transaction on a copy that's
-  behind. That it passes on each step as written, makes the choice again after each arrival, sends
-  every commit, keeps the clock and prints what the store returned is only tested.
+  behind, and to get a store with the copies that the script was read for. That it passes on each step
+  as written, makes the choice again after each arrival, sends every commit, keeps the clock and prints
+  what the store returned is only tested.
 - The claims are about calls that return or fail. They don't rule out a panic or an endless loop.
 
 ## What's checked at run time
@@ -109,8 +115,9 @@ a write once it has made it, read it, or been given it by a merge or a token.
 Opening a store checks each record's checksum, that each log is in an order that its copy could have
 applied, that the logs agree on what each id names, and that no copy has lost a commit of its own
 which another copy or a session has seen. Restarting a copy checks that its log has just the commits
-that it had when it was killed, and `resume` checks that its token's commits were made. If a check
-fails, the run stops. The proofs rely on these checks.
+that it had when it was killed. Both check that no log changed as it was read, and that the folder
+wasn't replaced. `resume` checks that its token's commits were made. If a check fails, the run stops.
+The proofs rely on these checks.
 
 ## What's only tested
 
@@ -120,5 +127,6 @@ fails, the run stops. The proofs rely on these checks.
   which copy serves, and the millisecond at which each commit arrives and each wait ends.
 - Recovery from a kill, a power cut or a failing disk, during a transaction, a merge or a `resume`, and
   two runs at once.
+- That a run loses no commit and spoils no store when its folder is replaced or its logs are linked.
 - That a sound store always opens, and that a sound copy always restarts.
 - Reading scripts and logs, and the transcript's wording.
