@@ -440,6 +440,17 @@ test "only a run that stops early leaves the next one to rewrite the logs" with 
   })
 }
 
+test "a log that's reached through a link is rewritten where it is" with scenarios {
+  with_store(() => {
+    io.rename("db/copy-east.log", "db/moved.log")
+    file_details.make_symlink("moved.log", "db/copy-east.log")
+    expect run_command("run db", input: "ann: set plan basic\nresume tv east:2").exit_code == 1
+
+    expect play("ann: get plan; set plan gold").contains(`plan is "basic"`)
+    expect io.read_text("db/moved.log").contains("gold")
+  })
+}
+
 test "whatever fails during a merge or a resume, no device forgets what it was told of"
     with scenarios {
   with_store(() => {

@@ -257,8 +257,9 @@ pub fn open(folder: Path, copies: Copies) -> Store {
 
 // A run that failed or was killed may have left a record that reads back but isn't on the disk.
 fn rewrite_logs(folder: Path, copies: Copies) {
-  for name in copies.names { log_file.rewrite(copy_path(folder, name)) }
-  log_file.rewrite(sessions_path(folder))
+  for file in copies.names.map(name => copy_file(name)) + [sessions_file] {
+    log_file.rewrite(file_details.resolve_inside(folder, file, :follow))
+  }
 }
 
 // Ends a run in which nothing failed. If this does, the next run just rewrites the logs.
