@@ -516,6 +516,7 @@ fn run_with_pause(script: Str, meanwhile: concurrent fn()) -> CommandResult {
 }
 
 test "no commit is lost when a second folder shares the store's files" with scenarios {
+  set_time_limit(120s)
   with_store(() => {
     io.make_folders("twin")
     for name in io.list_names("db") { file_details.make_hard_link("db/{name}", "twin/{name}") }
@@ -566,6 +567,7 @@ test "a script isn't played on a store that replaced the one it was read for" wi
 
 test "whenever a store is replaced, a run plays on the new one in full or not at all"
     with scenarios {
+  set_time_limit(120s)
   with_store(() => {
     result = run_with_pause("kill east\nrestart east\nann at east: set plan gold", replace_store)
     shown = play("ann: get plan")

@@ -262,7 +262,8 @@ fn rewrite_logs(folder: Path, copies: Copies) {
   }
 }
 
-// Ends a run in which nothing failed. If this does, the next run just rewrites the logs.
+// Ends a run in which nothing failed. If `unfinished` can't be removed, that only costs the next
+// run a rewrite of the logs.
 pub fn Store.close(take self) {
   {
     check_in_place(@folder, @lock)
