@@ -359,6 +359,49 @@ test "the transcript says when an unfinished record was dropped" with scenarios 
   })
 }
 
+// Changes some text in one of the store's files, so that its line no longer matches its checksum.
+fn spoil(file: Str, text: Str, spoiled: Str) {
+  contents = read_file("db/{file}") else panic("there's no {file}")
+  expect contents.count(text) == 1
+  write_file("db/{file}", contents.replace(text, spoiled))
+}
+
+const gold_everywhere = "ann at east: set plan basic\nann at east: set plan gold\nsettle"
+
+test "a copy whose last line went bad gets its commit back, and doesn't reuse the id"
+    with scenarios {
+  with_store(() => {
+    _ = play(gold_everywhere)
+    spoil("copy-east.log", "gold", "gxld")
+    expect_transcript("""
+           2ms  dropped an unfinished record of 132 bytes from copy-east.log
+           2ms  east has lost east:2, which it gets back
+           2ms  every copy is brought up to date, and has east:2
+      > ann only east: get plan; set bill 30
+           3ms  ann has seen east:2
+           3ms  east has caught up with ann, and serves it
+           3ms  plan is "gold", from east:2
+           3ms  committed as east:3, which depends on east:2
+           3ms  ann's token is now east:3
+           3ms  east:3 is sent out: west gets it at 103ms, north gets it at 103ms
+      """)
+
+    expect_transcript("""
+           3ms  west lacks east:3, which east sends again, due at 103ms
+           3ms  north lacks east:3, which east sends again, due at 103ms
+      > ann only west: get plan; get bill
+           4ms  ann has seen east:3
+           4ms  west is behind: it lacks east:3
+           4ms  ann waits, until 1004ms at the latest
+         103ms  west applies east:3
+         103ms  north applies east:3
+         103ms  west has caught up with ann, and serves it
+         103ms  plan is "gold", from east:2
+         103ms  bill is "30", from east:3
+      """)
+  })
+}
+
 const copy_names: List<Text> = ["east", "west", "north", "south", "hub"]
 
 // Runs a script, checks it against the model, and returns how many of its steps were reached.
