@@ -5,9 +5,10 @@ import random
 import sim
 import server/scenarios {
   CommandResult, check_all_or_nothing, check_concurrent, main_host, power_loss, read_file,
-  remove_file, run_command, start_command, wait, write_file,
+  read_file_bytes, remove_file, run_command, start_command, wait, write_file,
 }
 import ./model { Model }
+import ./spoiling
 
 // Runs a test on a machine that has a new store in the folder db.
 fn with_store(scene: fn()) {
@@ -434,6 +435,114 @@ test "random scripts keep every rule, from one run to the next" (seed: u32) with
 
     model.check_run(play("settle\nshow"))
     expect model.has_converged()
+  })
+}
+
+// Returns each of the store's logs, by its path.
+fn logs_on_disk() -> Map<Text, List<u8>> {
+  paths = io.list_names("db").filter(name => name.ends_with(".log")).map(name => "db/{name}")
+  Map.of(paths, path => (path, read_file_bytes(path) else panic("{path} was listed")))
+}
+
+// Expects the store to stay shut, with its logs as they were, and returns the message.
+fn refusal() -> Text {
+  before = logs_on_disk()
+  result = run_command("run db", input: "ann: get plan")
+  expect result.exit_code == 1 and result.stdout == "" and logs_on_disk() == before
+  result.stderr
+}
+
+// Spoils the ends of some copies' logs. If that shuts the store, a backup is put in their place.
+fn spoil_copies(edit model: Model, names: [Text], edit rng: random.Rng) {
+  backup = logs_on_disk()
+  var damaged = copy model
+  for name in names {
+    if rng.below(3) > 0 { continue }
+    path = "db/copy-{name}.log"
+    log = backup[path].utf8_lossy()
+    spoiled = spoiling.spoil_end(log, edit rng)
+    write_file(path, spoiled.bytes)
+    for line in log.lines()[spoiled.sound_lines..] {
+      damaged.lose(name, spoiling.id_on(line, names))
+    }
+  }
+
+  gone = damaged.lost_everywhere()
+  if gone.is_empty() {
+    model = damaged
+  } else {
+    message = refusal()
+    expect gone.any(id => message.contains("the commit {id},"))
+    for path, log in backup { write_file(path, log) }
+  }
+}
+
+test "random scripts keep every rule, however the ends of logs are spoiled between runs" (seed: u32)
+    with scenarios {
+  set_time_limit(120s)
+  names = copy_names[..each(1, 2, 3, 5)]
+  scenarios.run(main, autostart: false, () => {
+    expect run_command("init db {names.join(" ")}") == CommandResult {}
+    var rng = random.new(seed), model = Model(names)
+    for _ in 0..8 {
+      script = model.random_script(edit rng, 12)
+        + if rng.below(2) == 0 { "wait 100ms\n" } else { "" }
+      _ = check_script(edit model, script)
+      if rng.below(2) == 0 { power_loss() }
+      spoil_copies(edit model, names, edit rng)
+    }
+
+    model.check_run(play("settle\nshow"))
+    expect model.has_converged()
+  })
+}
+
+// After this, west alone has east:2, and north alone has north:1. Bob has read east:2.
+const scattered = """
+  ann at east: set plan basic
+  settle
+  cut east north
+  cut west north
+  bob at west: set offer half
+  settle
+  ann at east: get offer; set plan gold
+  settle
+  cat at north: set roaming on
+  bob at west: get plan
+  """
+
+// Expects each copy to have all of `scattered` before a run's first step, and nothing else.
+fn expect_scattered_is_mended() {
+  (_, some(shown)) = play("show").cut_text("> show\n") else panic("the step is printed")
+  expect shown
+    == ["east", "west", "north"]
+      .map(name => """
+           204ms  {name} has east:2,west:1,north:1
+           204ms    offer is "half", from west:1
+           204ms    plan is "gold", from east:2
+           204ms    roaming is "on", from north:1
+
+        """)
+      .join("")
+}
+
+test "whatever stops a run that mends the store, the next one finishes the job" with scenarios {
+  set_time_limit(120s)
+  with_store(() => {
+    _ = play(scattered)
+    if each(true, false) {
+      write_file("db/copy-east.log", "")
+    } else {
+      spoil("copy-east.log", "gold", "gxld")
+    }
+
+    simulate(() => for _ in 0..2 { _ = run_command("run db") })
+    if each(true, false) { power_loss() }
+    expect_scattered_is_mended()
+
+    power_loss()
+    expect play("") == ""
+    expect play("ann at east: set plan free").contains("committed as east:3,")
   })
 }
 

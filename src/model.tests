@@ -19,6 +19,7 @@ data Running {
 }
 
 // - `held`: each copy and commit that has arrived there, but isn't applied.
+// - `expected_mending`: what the run has yet to say about mending the store.
 // - `step_end`: when the step ends. For a transaction, that's known once it's served or declined.
 // - `refused`: the commit that was never made, if the last run had to stop for one in a token.
 pub type Model {
@@ -33,6 +34,7 @@ pub type Model {
   step_end: Int = 0,
   running: Running? = none,
   expected_readings: Deque<Text> = Deque(),
+  expected_mending: Deque<Text> = Deque(),
   pub readonly refused: Text? = none,
 }
 
@@ -59,6 +61,14 @@ pub fn Model.check_run(edit self, transcript: Str) {
 
 pub fn Model.has_converged(self) -> Bool { @applied.all((_, ids) => ids.size == @made.size) }
 
+// Between runs, a copy's log stops holding a commit.
+pub fn Model.lose(edit self, name: Str, id: Str) { @applied[name].swap_remove(id) }
+
+// Returns the commits that no copy has any more. Their authors saw them, so the store can't open.
+pub fn Model.lost_everywhere(self) -> List<Text> {
+  @made.map(made => made.id).filter(id => @applied.all((_, ids) => not ids.has(id)))
+}
+
 fn time_in(text: Str) -> Int {
   text.trim().trim_suffix("ms").to_int() else panic("{text} isn't a time")
 }
@@ -70,11 +80,27 @@ fn Model.start_run(edit self) {
   @now = @made.last()?.time else 0
   @step_end = @now
   @refused = none
+
+  for name in @copy_names {
+    lost = @made_at(name).map(made => made.id).filter(id => not @applied[name].has(id))
+    first = lost.first() else continue
+    ids = if lost.size == 1 { first } else { "{first} to {lost[lost.size - 1]}" }
+    @expected_mending.push_back("{name} has lost {ids}, which it gets back")
+  }
+
+  if not @expected_mending.is_empty() { @mend() }
   for made in copy @made { @broadcast(made) }
 }
 
+fn Model.mend(edit self) {
+  for name in @copy_names { @applied[name] = Set.of(@made.map(made => made.id)) }
+  latest = @copy_names.filter_map(name => @made_at(name).last().map(made => Text(made.id)))
+  token = if latest.is_empty() { "nothing" } else { latest.join(",") }
+  @expected_mending.push_back("every copy is brought up to date, and has {token}")
+}
+
 fn Model.finish_step(edit self) {
-  expect @expected_readings.is_empty() and @running is none
+  expect @expected_readings.is_empty() and @expected_mending.is_empty() and @running is none
   @pass_time_to(@step_end)
   @expect_nothing_left_by(@now)
 }
@@ -195,6 +221,7 @@ fn Model.reconnect(edit self, a: Str, b: Str) {
 
 fn Model.observe(edit self, event: Str) {
   match event.words().map(word => word.trim_suffix(",").trim_suffix(":")) {
+    [_, "has", "lost", ..] | ["every", "copy", ..] => expect @expected_mending.pop_front() == event
     [name, "applies", id] => {
       @links.arrive(id, name, @now)
       @apply(name, id)
