@@ -1,6 +1,7 @@
 // Plays a script against a store, on a simulated clock, and prints the transcript.
 import ./commit { Time }
 import ./explain
+import ./mending { Loss }
 import ./network { Link, Message, Network }
 import ./routing
 import ./script { Line, Request, Step }
@@ -19,6 +20,8 @@ pub fn play(take opened: Store, lines: [Line]) {
     engine.say("dropped an unfinished record of {size} from {repair.file}")
   }
 
+  if engine.store.mended is some(losses) { engine.report_mending(losses) }
+
   // The last run may have ended with commits still on their way.
   for from in 0..engine.copy_count() {
     for to in 0..engine.copy_count() { engine.send_missing(from, to) }
@@ -34,6 +37,16 @@ pub fn play(take opened: Store, lines: [Line]) {
   }
 
   engine.store.close()
+}
+
+fn Engine.report_mending(self, losses: [Loss]) {
+  copies = @store.copies
+  for loss in losses {
+    ids = explain.run_of_ids(copies, loss.first, loss.last_number)
+    @say("{@name(loss.first.origin)} has lost {ids}, which it gets back")
+  }
+
+  @say("every copy is brought up to date, and has {copies.token_text(@store.made)}")
 }
 
 fn Engine.take_step(edit self, step: Step) {

@@ -403,6 +403,73 @@ test "a copy whose last line went bad gets its commit back, and doesn't reuse th
   })
 }
 
+test "an empty log is filled from all the others, and the clock starts at their latest commit"
+    with scenarios {
+  with_store(() => {
+    _ = play(scattered)
+    write_file("db/copy-east.log", "")
+    expect_transcript("""
+         204ms  east has lost east:1 to east:2, which it gets back
+         204ms  every copy is brought up to date, and has east:2,west:1,north:1
+      """)
+
+    expect_scattered_is_mended()
+  })
+}
+
+test "each copy that lost commits is named in order, and authors still get their own"
+    with scenarios {
+  with_store(() => {
+    _ = play("bob at west: set a 1\nbob at west: set a 2\nann at east: set plan gold\nsettle")
+    for log in ["copy-east", "sessions"] { write_file("db/{log}.log", "") }
+    write_file("db/copy-west.log", "junk")
+    expect_transcript("""
+           3ms  dropped an unfinished record of 4 bytes from copy-west.log
+           3ms  east has lost east:1, which it gets back
+           3ms  west has lost west:1 to west:2, which it gets back
+           3ms  every copy is brought up to date, and has east:1,west:2
+      > merge ann bob
+           3ms  ann has seen east:1, and bob has seen west:2
+           3ms  both tokens are now east:1,west:2
+      """)
+  })
+}
+
+test "a copy that has lost only another's commit is sent it again" with scenarios {
+  with_store(() => {
+    _ = play(gold_everywhere)
+    spoil("copy-west.log", "gold", "gxld")
+    expect_transcript("""
+           2ms  dropped an unfinished record of 132 bytes from copy-west.log
+           2ms  west lacks east:2, which east sends again, due at 102ms
+      > ann at west: get plan
+           3ms  ann has seen east:2
+           3ms  west is behind: it lacks east:2
+           3ms  east has caught up with ann, and serves it
+           3ms  plan is "gold", from east:2
+      """)
+  })
+}
+
+test "the store stays shut if no copy has a commit that a session saw" with scenarios {
+  with_store(() => {
+    _ = play("ann at east: set plan basic\nsettle\nann at east: set plan gold")
+    spoil("copy-east.log", "gold", "gxld")
+    expect refusal().contains("has lost the commit east:2, which ann has seen")
+  })
+}
+
+test "the store stays shut if two copies disagree on a commit that its origin lost" with scenarios {
+  with_store(() => {
+    _ = play(gold_everywhere)
+    expect run_command("init other east west north") == CommandResult {}
+    expect run_command("run other", input: gold_everywhere.replace("gold", "free")).exit_code == 0
+    io.copy_file("other/copy-north.log", "db/copy-north.log")
+    spoil("copy-east.log", "gold", "gxld")
+    expect refusal().contains("the logs of west and north disagree on the commit east:2")
+  })
+}
+
 const copy_names: List<Text> = ["east", "west", "north", "south", "hub"]
 
 // Runs a script, checks it against the model, and returns how many of its steps were reached.
@@ -505,8 +572,8 @@ const scattered = """
   cut west north
   bob at west: set offer half
   settle
+  delay east west 0ms
   ann at east: get offer; set plan gold
-  settle
   cat at north: set roaming on
   bob at west: get plan
   """

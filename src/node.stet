@@ -73,6 +73,17 @@ pub fn Node.apply(edit self, take commit: Commit) {
   @replica.apply(commit)
 }
 
+// Applies each commit that another copy has and this one lacks, in the order that the other did.
+pub fn Node.catch_up_with(edit self, other: Replica) {
+  proved require @held.is_empty()
+
+  for id, commit in other.commits {
+    if @replica.applied.has(id) { continue }
+    if not @replica.is_ready_for(commit) { panic("the other copy applied its prerequisites first") }
+    @apply(commit)
+  }
+}
+
 pub fn Node.receive(edit self, take commit: Commit) -> Arrival {
   proved require commit.stamp.id.origin < @copy_count
 

@@ -5,6 +5,9 @@
 //
 // The empty file `unfinished` is there from the start of a run until it ends well. It needn't
 // survive a power cut, since after one, all that reads back is on the disk.
+//
+// The empty file `mending` is there while the copies are being brought up to date. It does survive
+// a power cut, since a job that's half done may have removed every other sign that it was needed.
 part store_proofs
 
 import error
@@ -14,6 +17,7 @@ import json
 import ./commit { Commit, Stamp, Time, equal_commits_chain }
 import ./copies { Copies }
 import ./log_file { Damaged }
+import ./mending { Loss }
 import ./node { Arrival, Node }
 import ./replica { Replica, agree, copies_converge }
 import ./routing { Status }
@@ -28,6 +32,7 @@ pub type Slot = up(Node) | down(had: Replica)
 // - `slots`: one for each copy.
 // - `made`: every commit that any copy has made.
 // - `repairs`: what opening the store dropped, for the transcript.
+// - `mended`: whether opening it brought every copy up to date, and if so, what they had lost.
 pub unique type Store {
   folder: Path,
   pub readonly copies: Copies,
@@ -35,6 +40,7 @@ pub unique type Store {
   pub readonly sessions: Sessions,
   pub readonly made: Token,
   pub readonly repairs: List<Repair>,
+  pub readonly mended: List<Loss>?,
   lock: io.Lock,  // This is last, so that the logs are closed before the next run starts.
 }
   claim every slot in @slots {
@@ -141,12 +147,21 @@ pub spec fn is_as_new_as(found: Found, stamp: Stamp) -> Bool {
 // A log's last record was unfinished, and was cut off.
 pub data Repair { file: Text, torn_bytes: Size }
 
-// A copy's log lacks a commit that it made. If it went on, it would give that id to another commit.
+// No copy has a commit that a session has seen. If the store went on, that id would be used again.
 pub data LostCommit { file: Text, commit: Text, known_to: Text }
 
 pub LostCommit is Shown {
   fn text(self) -> LogLine {
     "{@file} has lost the commit {@commit}, which {@known_to} has seen. Was it cut short or replaced?"
+  }
+}
+
+// Two copies' logs give one id to different commits.
+pub data Disagreement { first: Text, second: Text, commit: Text }
+
+pub Disagreement is Shown {
+  fn text(self) -> LogLine {
+    "the logs of {@first} and {@second} disagree on the commit {@commit}. Is one from another store?"
   }
 }
 
@@ -164,6 +179,7 @@ fn copy_file(name: Str) -> Text { "copy-{name}.log" }
 
 fn copies_path(folder: Path) -> Path { "{folder}/copies" }
 fn unfinished_path(folder: Path) -> Path { "{folder}/unfinished" }
+fn mending_path(folder: Path) -> Path { "{folder}/mending" }
 fn sessions_path(folder: Path) -> Path { "{folder}/{sessions_file}" }
 fn copy_path(folder: Path, name: Str) -> Path { "{folder}/{copy_file(name)}" }
 
@@ -195,7 +211,8 @@ pub fn read_copies(folder: Path) -> Copies {
   found else fail Damaged { file: "copies", line: 1 }
 }
 
-// Starts every copy from its log. No record is changed until all are known to agree.
+// Starts every copy from its log, and mends the store if a log has lost what the others can make up
+// for. No record is changed until all are known to agree.
 // `copies` is what the caller read before it had the lock, so the store may have been replaced.
 pub fn open(folder: Path, copies: Copies) -> Store {
   claim if succeeds { result.copies == copies and result.holds_nothing_ready() }
@@ -219,27 +236,33 @@ pub fn open(folder: Path, copies: Copies) -> Store {
   check_tokens(saved.tokens, made, copies)
   _ = io.open_to_write(unfinished_path(folder), durable: false)
 
+  losses = mending.losses_in(logs, made)
+  needs_mending = not losses.is_empty() or io.exists(mending_path(folder))
+
   spec recovered = logs
-  var repairs = List<Repair>(), slots = List<Slot>()
+  var repairs = List<Repair>(), nodes = List<Node>()
   for index, log in take logs {
-    invariant slots.size == index
-    invariant every at, slot in slots {
-      slot is :up(up)
-        and identical(up.replica, recovered[at].replica)
+    invariant nodes.size == index
+    invariant every at, up in nodes {
+      identical(up.replica, recovered[at].replica)
         and up.held.is_empty()
         and up.copy_count == recovered.size
     }
 
     name = copies.names[index]
     repairs.push(Repair { file: copy_file(name), torn_bytes: log.ending.torn_bytes })
-    slots.push(:up(node.start(copy_path(folder, name), copies.names.size, log)))
+    nodes.push(node.start(copy_path(folder, name), copies.names.size, log))
   }
 
   repairs.push(Repair { file: sessions_file, torn_bytes: saved.ending.torn_bytes })
   repairs.retain(repair => repair.torn_bytes > 0)
 
+  if needs_mending { mend(folder, lock, edit nodes) }
   var started = sessions.start(sessions_path(folder), saved)
   check_in_place(folder, lock)
+
+  var slots = List<Slot>()
+  for up in take nodes { slots.push(:up(up)) }
 
   prove every slot in slots { made.covers(slot.replica().applied) } by {
     covers_if_it_has_each(made, slot.replica().applied)
@@ -252,7 +275,18 @@ pub fn open(folder: Path, copies: Copies) -> Store {
     if slot is :up(up) { credit_authors(edit started, up.replica, origin) }
   }
 
-  Store { folder, lock, copies, slots, sessions: started, made, repairs }
+  mended = if needs_mending { some(losses) } else { none }
+  Store { folder, lock, copies, slots, sessions: started, made, repairs, mended }
+}
+
+// Gives every copy every commit. If this is stopped, the next run is left to finish it.
+fn mend(folder: Path, lock: io.Lock, edit nodes: List<Node>) {
+  check_in_place(folder, lock)
+  _ = io.open_to_write(mending_path(folder))
+  mending.share_all(edit nodes)
+
+  check_in_place(folder, lock)
+  io.remove(mending_path(folder))
 }
 
 // A run that failed or was killed may have left a record that reads back but isn't on the disk.
@@ -279,35 +313,24 @@ fn check_in_place(folder: Path, lock: io.Lock) {
   if not is_same { fail io.error(folder, :changed) }
 }
 
-// Returns the commits that are in their own origin's log.
+// Returns the commits that are in any of the logs.
 fn made_in(logs: [node.Recovered]) -> Token {
-  claim every origin: CopyIndex {
-    result.count(origin)
-      == if origin < logs.size { logs[origin].replica.applied.count(origin) } else { 0 }
-  }
-
   var made = Token.empty()
-  for origin, log in logs {
-    count = log.replica.applied.count(origin)
-    if count > 0 { made.include(CommitId { origin, number: count }) }
-  }
-
+  for log in logs { made = made.merged(log.replica.applied) }
   made
 }
 
+// Compares each commit with the one in the first log that has its id.
 fn check_logs_agree(logs: [node.Recovered], copies: Copies) {
-  claim if succeeds {
-    every log in logs {
-      every id, commit in log.replica.commits {
-        id.origin < logs.size and logs[id.origin].replica.commits.get(id) == commit
-      }
-    }
-  }
-
   for index, log in logs {
     for id, commit in log.replica.commits {
-      if logs[id.origin].replica.commits.get(id) != commit {
-        fail lost_commit(copies, id, copies.names[index])
+      first = logs[..index].find_where(earlier => earlier.replica.applied.has(id)) else continue
+      if logs[first].replica.commits.get(id) != commit {
+        fail Disagreement {
+          first: copies.names[first],
+          second: copies.names[index],
+          commit: copies.id_text(id),
+        }
       }
     }
   }
@@ -319,12 +342,10 @@ fn check_tokens(tokens: Tokens, made: Token, copies: Copies) {
   }
 
   for session, token in tokens.by_session {
-    if token.beyond(made).first() is some(id) { fail lost_commit(copies, id, session) }
+    id = token.beyond(made).first() else continue
+    file = copy_file(copies.names[id.origin])
+    fail LostCommit { file, commit: copies.id_text(id), known_to: session }
   }
-}
-
-fn lost_commit(copies: Copies, id: CommitId, known_to: Str) -> LostCommit {
-  LostCommit { file: copy_file(copies.names[id.origin]), commit: copies.id_text(id), known_to }
 }
 
 // A crash can come between saving a commit and saving its session's token. The session was never

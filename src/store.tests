@@ -53,7 +53,11 @@ test "two logs that give one id to different commits are refused" {
   create_with_plan("db", "gold")
   create_with_plan("other", "basic")
   io.copy_file("other/copy-east.log", "db/copy-west.log")
-  expect open("db", east_and_west) fails LostCommit { commit: "east:1", known_to: "west", .. }
+  expect open("db", east_and_west) fails Disagreement {
+    first: "east",
+    second: "west",
+    commit: "east:1",
+  }
 }
 
 test "a list of copies that was edited is refused" {

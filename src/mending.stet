@@ -1,0 +1,26 @@
+// Gives copies back the commits that their logs have lost, from the other copies.
+import ./node { Node, Recovered }
+import ./token { CommitId, CommitNumber, Token }
+
+// Commits that their own origin's log has lost, and that other copies still have.
+pub data Loss { first: CommitId, last_number: CommitNumber }
+
+// `made` has every commit that's in any of the logs.
+pub fn losses_in(logs: [Recovered], made: Token) -> List<Loss> {
+  var losses = List<Loss>()
+  for origin, log in logs {
+    last_number = made.count(origin)
+    if log.replica.applied.count(origin) < last_number {
+      losses.push(Loss { first: log.replica.next_id(origin), last_number })
+    }
+  }
+
+  losses
+}
+
+// Gives every copy every commit that any has. The first gathers them, and the rest take its.
+// This only adds to the logs, a synced record at a time, so it's safe to stop it anywhere.
+pub fn share_all(edit nodes: List<Node>) {
+  for other in 1..nodes.size { nodes[0].catch_up_with(nodes[other].replica) }
+  for other in 1..nodes.size { nodes[other].catch_up_with(nodes[0].replica) }
+}
