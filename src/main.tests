@@ -470,6 +470,26 @@ test "the store stays shut if two copies disagree on a commit that its origin lo
   })
 }
 
+// Ann has read gold, which only east has. The last line of sessions.log is all that says so.
+const ann_read_gold =
+  "ops at east: set plan basic\nsettle\nops at east: set plan gold\nann: get plan"
+
+test "a bad last line in sessions.log doesn't bring the old plan back" with scenarios {
+  with_store(() => {
+    _ = play(ann_read_gold)
+    spoil("sessions.log", "ann", "anx")
+    expect_transcript("""
+         102ms  dropped an unfinished record of 50 bytes from sessions.log
+         102ms  every copy is brought up to date, and has east:2
+      > ann at west: get plan
+         103ms  ann has seen nothing
+         103ms  west has caught up with ann, and serves it
+         103ms  plan is "gold", from east:2
+         103ms  ann's token is now east:2
+      """)
+  })
+}
+
 const copy_names: List<Text> = ["east", "west", "north", "south", "hub"]
 
 // Runs a script, checks it against the model, and returns how many of its steps were reached.
