@@ -577,6 +577,11 @@ test "random scripts keep every rule, however the ends of logs are spoiled betwe
       _ = check_script(edit model, script)
       if rng.below(2) == 0 { power_loss() }
       spoil_copies(edit model, names, edit rng)
+      if rng.below(3) == 0 {
+        log = io.read_text("db/sessions.log")
+        write_file("db/sessions.log", spoiling.spoil_last_line(log, edit rng))
+        model.spoil_session_line()
+      }
     }
 
     model.check_run(play("settle\nshow"))
@@ -613,14 +618,17 @@ fn expect_scattered_is_mended() {
       .join("")
 }
 
+type Damage = empty_copy | bad_commit | bad_token
+
 test "whatever stops a run that mends the store, the next one finishes the job" with scenarios {
   set_time_limit(120s)
   with_store(() => {
     _ = play(scattered)
-    if each(true, false) {
-      write_file("db/copy-east.log", "")
-    } else {
-      spoil("copy-east.log", "gold", "gxld")
+    match each(Damage.all) {
+      :empty_copy => write_file("db/copy-east.log", "")
+      :bad_commit => spoil("copy-east.log", "gold", "gxld")
+      :bad_token =>
+        spoil("sessions.log", `"bob","token":{"counts":[2,`, `"bob","token":{"counts":[0,`)
     }
 
     simulate(() => for _ in 0..2 { _ = run_command("run db") })

@@ -19,6 +19,7 @@ data Running {
 }
 
 // - `held`: each copy and commit that has arrived there, but isn't applied.
+// - `has_bad_session_line`: whether the next run will drop one. That takes nothing from `seen`.
 // - `expected_mending`: what the run has yet to say about mending the store.
 // - `step_end`: when the step ends. For a transaction, that's known once it's served or declined.
 // - `refused`: the commit that was never made, if the last run had to stop for one in a token.
@@ -34,6 +35,7 @@ pub type Model {
   step_end: Int = 0,
   running: Running? = none,
   expected_readings: Deque<Text> = Deque(),
+  has_bad_session_line: Bool = false,
   expected_mending: Deque<Text> = Deque(),
   pub readonly refused: Text? = none,
 }
@@ -64,6 +66,8 @@ pub fn Model.has_converged(self) -> Bool { @applied.all((_, ids) => ids.size == 
 // Between runs, a copy's log stops holding a commit.
 pub fn Model.lose(edit self, name: Str, id: Str) { @applied[name].swap_remove(id) }
 
+pub fn Model.spoil_session_line(edit self) { @has_bad_session_line = true }
+
 // Returns the commits that no copy has any more. Their authors saw them, so the store can't open.
 pub fn Model.lost_everywhere(self) -> List<Text> {
   @made.map(made => made.id).filter(id => @applied.all((_, ids) => not ids.has(id)))
@@ -88,7 +92,8 @@ fn Model.start_run(edit self) {
     @expected_mending.push_back("{name} has lost {ids}, which it gets back")
   }
 
-  if not @expected_mending.is_empty() { @mend() }
+  if @has_bad_session_line or not @expected_mending.is_empty() { @mend() }
+  @has_bad_session_line = false
   for made in copy @made { @broadcast(made) }
 }
 

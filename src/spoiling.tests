@@ -14,6 +14,17 @@ pub fn spoil_end(log: Str, edit rng: random.Rng) -> Spoiled {
   Spoiled { bytes, sound_lines }
 }
 
+// Leaves a bad last line. If the newline before it is what goes bad, that's two records long.
+pub fn spoil_last_line(log: Str, edit rng: random.Rng) -> List<u8> {
+  lines = log.lines().map(line => "{line}\n")
+  [.., last] = lines else return copy "junk".bytes
+  var bytes = lines[..lines.size - 1].join("").into_bytes()
+  if bytes.is_empty() or rng.below(4) > 0 { return bytes + bad_line(last, edit rng) }
+
+  _ = bytes.pop()
+  concat([bytes, "?", last])
+}
+
 // Cuts a line short, or changes one byte of it to anything but a newline.
 fn bad_line(line: Str, edit rng: random.Rng) -> List<u8> {
   var bytes = copy line.bytes
