@@ -11,11 +11,6 @@ SPEC.md is a brief, so these were decided without the owner.
 - **Are the copies separate processes?** No. One process runs them all, each with a file of its own,
   on a simulated network and clock, so that a script always gives the same transcript.
 - **Does a session outlast a run?** Yes. The store keeps each session's token under its name.
-- **What should happen when the end of sessions.log is lost?** If something other than a crash spoils
-  or removes it, the store opens. Sessions keep their own writes, but forget the reads and merges in
-  those lines, so one may be shown the old plan. Whole lines go unnoticed, and a spoiled newline drops
-  the two records around it as one unfinished write. The alternative is a second copy of the tokens,
-  for one more sync in each transaction.
 - **Must the store open on a disk that leaves garbage after a power cut?** It may not. If an unfinished
   record has a stray newline in it, the log counts as damaged until someone cuts that end off. The
   alternative is to drop every bad line at a log's end, which would also drop real damage there.
@@ -31,8 +26,10 @@ SPEC.md is a brief, so these were decided without the owner.
 6. I'm only kept waiting, or declined, while no copy that I may use has caught up with me.
 7. Once every commit has arrived, all the copies show the same records.
 8. No commit that any copy's log still holds is lost or changed by mending, and its id is never given
-   to another commit. That's so even if the run that mends is killed or loses power, and the next run
-   then finishes the job.
+   to another commit.
+9. A bad last line in sessions.log never lets me see an older value than I've seen.
+10. Rules 8 and 9 stay true if the run that mends is killed, or loses power, at any point. The next run
+    finishes the job.
 
 ## Other rules
 - A session begins, having seen nothing, when its name is first used. It can't have a step's name.
@@ -59,9 +56,11 @@ SPEC.md is a brief, so these were decided without the owner.
 - A commit that was saved just before a crash counts as its session's, though it was never reported.
 - After a run that failed or was killed, the next one first copies each log, so it needs as much free
   space as the largest takes.
-- Opening a store *mends* it if a copy's log lacks commits of its own that another copy has. Every
-  copy then gets every commit that any has, on disk, before the first step and in no simulated time.
-  A copy that lacks only others' commits is just sent them again.
+- Opening a store *mends* it if a copy's log lacks commits of its own that another copy has, or if a
+  bad last line is dropped from sessions.log. Every copy then gets every commit that any has, on disk,
+  before the first step and in no simulated time. Otherwise, a copy that lacks only others' commits is
+  just sent them again.
+- A session doesn't get back the reads and merges in a line that's dropped, so its token may be smaller.
 - A run that finishes a stopped run's mending names only the copies that still lack their own commits.
 - The store stays shut, with no record changed and a message that names the commit, if a session has
   seen a commit that no copy has, or if two logs disagree on what an id names.

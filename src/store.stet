@@ -237,7 +237,11 @@ pub fn open(folder: Path, copies: Copies) -> Store {
   _ = io.open_to_write(unfinished_path(folder), durable: false)
 
   losses = mending.losses_in(logs, made)
-  needs_mending = not losses.is_empty() or io.exists(mending_path(folder))
+
+  // A bad line may have been all that said what some session saw. Any copy will do for it only once
+  // they all have everything, so the line stays until then.
+  has_forgotten = saved.ending.torn_bytes > 0
+  needs_mending = has_forgotten or not losses.is_empty() or io.exists(mending_path(folder))
 
   spec recovered = logs
   var repairs = List<Repair>(), nodes = List<Node>()
