@@ -490,6 +490,17 @@ test "a bad last line in sessions.log doesn't bring the old plan back" with scen
   })
 }
 
+test "a read that sessions.log has lost still counts after a copy loses that commit too"
+    with scenarios {
+  with_store(() => {
+    _ = play(ann_read_gold)
+    spoil("sessions.log", "ann", "anx")
+    _ = play("")
+    spoil("copy-west.log", "gold", "gxld")
+    expect play("ann at west: get plan").contains(`plan is "gold"`)
+  })
+}
+
 const copy_names: List<Text> = ["east", "west", "north", "south", "hub"]
 
 // Runs a script, checks it against the model, and returns how many of its steps were reached.
