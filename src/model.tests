@@ -20,6 +20,7 @@ data Running {
 
 // - `held`: each copy and commit that has arrived there, but isn't applied.
 // - `has_bad_session_line`: whether the next run will drop one. That takes nothing from `seen`.
+// - `forgotten`: what any session may have seen, for all that sessions.log still says.
 // - `expected_mending`: what the run has yet to say about mending the store.
 // - `step_end`: when the step ends. For a transaction, that's known once it's served or declined.
 // - `refused`: the commit that was never made, if the last run had to stop for one in a token.
@@ -36,6 +37,7 @@ pub type Model {
   running: Running? = none,
   expected_readings: Deque<Text> = Deque(),
   has_bad_session_line: Bool = false,
+  forgotten: Set<Text> = Set(),
   expected_mending: Deque<Text> = Deque(),
   pub readonly refused: Text? = none,
 }
@@ -92,7 +94,9 @@ fn Model.start_run(edit self) {
     @expected_mending.push_back("{name} has lost {ids}, which it gets back")
   }
 
-  if @has_bad_session_line or not @expected_mending.is_empty() { @mend() }
+  is_risky = @has_bad_session_line or @applied.any((_, ids) => not ids.has_all(@forgotten))
+  if is_risky { @forgotten = Set.of(@made.map(made => made.id)) }
+  if is_risky or not @expected_mending.is_empty() { @mend() }
   @has_bad_session_line = false
   for made in copy @made { @broadcast(made) }
 }
