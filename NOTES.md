@@ -3,6 +3,11 @@
 ## Open questions
 SPEC.md is a brief, so these were decided without the owner.
 
+- **Should a copy that lacks only others' commits be mended, if a session may have forgotten them?**
+  It is. The ticket on spoiled logs says that they're sent again. But once a line has been dropped from
+  sessions.log, Ann's token may not say that she read gold, so a copy that loses gold later would show
+  her basic, against rules 2 and 9. So the store is also mended whenever a copy lacks a commit that was
+  made before that line was dropped. The alternative is to give every session all of those commits.
 - **What is a "later" write, when two copies take writes to one record without hearing of each
   other?** The one that the script made last wins, on every copy. Nothing is refused for a conflict,
   so two sessions that read a record and then write it may overwrite each other. If Ann moves to gold
@@ -58,8 +63,9 @@ SPEC.md is a brief, so these were decided without the owner.
   space as the largest takes.
 - Opening a store *mends* it if a copy's log lacks commits of its own that another copy has, or if a
   bad last line is dropped from sessions.log. Every copy then gets every commit that any has, on disk,
-  before the first step and in no simulated time. Otherwise, a copy that lacks only others' commits is
-  just sent them again.
+  before the first step and in no simulated time.
+- After such a line, the store is mended again if a copy loses any commit that it then had, or if the
+  file `forgotten` is spoiled. Otherwise, a copy that lacks only others' commits is sent them again.
 - A session doesn't get back the reads and merges in a line that's dropped, so its token may be smaller.
 - A run that finishes a stopped run's mending names only the copies that still lack their own commits.
 - The store stays shut, with no record changed and a message that names the commit, if a session has

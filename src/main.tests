@@ -496,8 +496,25 @@ test "a read that sessions.log has lost still counts after a copy loses that com
     _ = play(ann_read_gold)
     spoil("sessions.log", "ann", "anx")
     _ = play("")
+    if each(false, true) { spoil("forgotten", "[2]", "[0]") }
     spoil("copy-west.log", "gold", "gxld")
     expect play("ann at west: get plan").contains(`plan is "gold"`)
+    expect play("") == ""
+  })
+}
+
+test "a commit that was made after a line was dropped is still only sent again" with scenarios {
+  with_store(() => {
+    write_file("db/sessions.log", "junk")
+    expect_transcript("""
+           0ms  dropped an unfinished record of 4 bytes from sessions.log
+           0ms  every copy is brought up to date, and has nothing
+      """)
+
+    _ = play(gold_everywhere)
+    write_file("db/copy-west.log", "")
+    expect play("")
+      == "     2ms  west lacks east:1 to east:2, which east sends again, due at 102ms\n"
   })
 }
 
@@ -648,6 +665,10 @@ test "whatever stops a run that mends the store, the next one finishes the job" 
 
     power_loss()
     expect play("") == ""
+
+    // North now loses just east:2, which Bob has seen.
+    spoil("copy-north.log", "gold", "gxld")
+    expect play("bob at north: get plan").contains(`plan is "gold"`)
     expect play("ann at east: set plan free").contains("committed as east:3,")
   })
 }

@@ -1,9 +1,18 @@
 // Gives copies back the commits that their logs have lost, from the other copies.
+import io
+import json { Json }
+import ./log_file
 import ./node { Node, Recovered }
 import ./token { CommitId, CommitNumber, Token }
 
 // Commits that their own origin's log has lost, and that other copies still have.
 pub data Loss { first: CommitId, last_number: CommitNumber }
+
+// Commits that any session may have seen, though a dropped line means that its token doesn't say
+// so.
+data Forgotten { seen: Token }
+
+Forgotten is Json { is_saved = true }
 
 // `made` has every commit that's in any of the logs.
 pub fn losses_in(logs: [Recovered], made: Token) -> List<Loss> {
@@ -23,4 +32,17 @@ pub fn losses_in(logs: [Recovered], made: Token) -> List<Loss> {
 pub fn share_all(edit nodes: List<Node>) {
   for other in 1..nodes.size { nodes[0].catch_up_with(nodes[other].replica) }
   for other in 1..nodes.size { nodes[other].catch_up_with(nodes[0].replica) }
+}
+
+pub fn save_forgotten(path: Path, seen: Token) {
+  io.save(path, log_file.line_of(json.encode(Forgotten { seen })))
+}
+
+// Returns whether each log still has all that was last saved as forgotten, if anything ever was.
+// If that record is spoiled, there's no telling, so they don't count as having it.
+pub fn have_what_was_forgotten(logs: [Recovered], path: Path) -> Bool {
+  line = io.read(path) catch io.Error { reason: :missing, .. } { return true }
+  record = log_file.record_in(line.trim_end()) else return false
+  forgotten = json.decode_saved<Forgotten>(record) catch _ { return false }
+  logs.all(log => log.replica.applied.covers(forgotten.seen))
 }

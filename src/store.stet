@@ -2,6 +2,8 @@
 // - `copies`: one record, with the names of the copies.
 // - `copy-NAME.log`: the commits that this copy has applied, in that order.
 // - `sessions.log`: a session's token, each time that it changed.
+// - `forgotten`: one record, of what every copy has to keep since sessions.log lost a line, if it
+//   has.
 //
 // The empty file `unfinished` is there from the start of a run until it ends well. It needn't
 // survive a power cut, since after one, all that reads back is on the disk.
@@ -179,6 +181,7 @@ fn copy_file(name: Str) -> Text { "copy-{name}.log" }
 
 fn copies_path(folder: Path) -> Path { "{folder}/copies" }
 fn unfinished_path(folder: Path) -> Path { "{folder}/unfinished" }
+fn forgotten_path(folder: Path) -> Path { "{folder}/forgotten" }
 fn mending_path(folder: Path) -> Path { "{folder}/mending" }
 fn sessions_path(folder: Path) -> Path { "{folder}/{sessions_file}" }
 fn copy_path(folder: Path, name: Str) -> Path { "{folder}/{copy_file(name)}" }
@@ -238,10 +241,11 @@ pub fn open(folder: Path, copies: Copies) -> Store {
 
   losses = mending.losses_in(logs, made)
 
-  // A bad line may have been all that said what some session saw. Any copy will do for it only once
-  // they all have everything, so the line stays until then.
-  has_forgotten = saved.ending.torn_bytes > 0
-  needs_mending = has_forgotten or not losses.is_empty() or io.exists(mending_path(folder))
+  // A bad line may have been all that said what some session saw. Any copy will do for it only
+  // while they all have every commit that was made by then.
+  may_go_backward =
+    saved.ending.torn_bytes > 0 or not mending.have_what_was_forgotten(logs, forgotten_path(folder))
+  needs_mending = may_go_backward or not losses.is_empty() or io.exists(mending_path(folder))
 
   spec recovered = logs
   var repairs = List<Repair>(), nodes = List<Node>()
@@ -262,6 +266,9 @@ pub fn open(folder: Path, copies: Copies) -> Store {
   repairs.retain(repair => repair.torn_bytes > 0)
 
   if needs_mending { mend(folder, lock, edit nodes) }
+  if may_go_backward { mending.save_forgotten(forgotten_path(folder), made) }
+
+  // This cuts off the bad line, so it comes after all that makes up for it.
   var started = sessions.start(sessions_path(folder), saved)
   check_in_place(folder, lock)
 
