@@ -7,6 +7,7 @@ import server/scenarios {
   CommandResult, check_all_or_nothing, check_concurrent, main_host, power_loss, read_file,
   read_file_bytes, remove_file, run_command, start_command, wait, write_file,
 }
+import ./log_file
 import ./model { Model }
 import ./spoiling
 
@@ -875,5 +876,26 @@ test "what a run shows survives a power cut, wherever the disk failed in the run
     before = play(look)
     power_loss()
     expect play(look) == before
+  })
+}
+
+const end_of_clock = 72_057_594_037_927_936
+const out_of_time = "that needs a time beyond the end of the clock, at 72057594037927936ms"
+
+// Gives a new store's copies one commit, so that the next run's clock starts at `time`.
+fn start_clock_at(time: Int, folder: Str = "db") {
+  stamp = `{"id":{"origin":0,"number":1},"time":` + "{time}}"
+  commit =
+    `{"stamp":` + stamp + `,"session":"ann","needs":{"counts":[]},"writes":{"plan":"deleted"}}`
+  for name in ["east", "west", "north"] {
+    write_file("{folder}/copy-{name}.log", log_file.line_of(commit))
+  }
+}
+
+test "a wait past the end of the clock stops the run" with scenarios {
+  with_store(() => {
+    start_clock_at(end_of_clock - 1000)
+    expect run_command("run db", input: "wait 2s")
+      == CommandResult { ..failure(1, out_of_time), stdout: "> wait 2s\n" }
   })
 }
