@@ -899,3 +899,72 @@ test "a wait past the end of the clock stops the run" with scenarios {
       == CommandResult { ..failure(1, out_of_time), stdout: "> wait 2s\n" }
   })
 }
+
+// Moves each time in a transcript on by `shift`, and says whether they all stay on the clock.
+fn shifted(transcript: Str, shift: Int) -> (Text, Bool) {
+  var text = "", fits = true
+  for line in transcript.lines() {
+    words = line.split(' ').map(word => {
+      (digits, rest) = word.cut_text("ms")
+      if digits.to_int() is some(time) and rest is some(end) and not line.starts_with(">") {
+        if time + shift > end_of_clock { fits = false }
+        "{time + shift}ms{end}"
+      } else {
+        Text(word)
+      }
+    })
+
+    text.add(words.join(" ") + "\n")
+  }
+
+  (text, fits)
+}
+
+// This step does nothing but print the time.
+const probe = "resume probe nothing"
+
+test "a late run is like an early one, until the first step that needs a time beyond the clock" (
+  seed: u32,
+) with scenarios {
+  set_time_limit(120s)
+  with_store(() => {
+    var rng = random.new(seed)
+    script = Model(copy_names[..3]).random_script(edit rng, 20).replace("\n", "\n{probe}\n")
+
+    start = 1_000_000
+    expect run_command("init early east west north") == CommandResult {}
+    start_clock_at(start, "early")
+    early = run_command("run early", input: script)
+
+    late_start = end_of_clock - rng.below(each(3, 110, 700))
+    start_clock_at(late_start)
+    late = run_command("run db", input: script)
+
+    // Each part is a step and then the time at its end.
+    var expected = ""
+    for part in parts_of(early.stdout) {
+      (text, fits) = shifted(part, late_start - start)
+      if not fits {
+        expect late == CommandResult { ..failure(1, out_of_time), stdout: late.stdout }
+        expect late.stdout.size > expected.size and (expected + text).starts_with(late.stdout)
+        expect shifted(late.stdout, 0).1
+        return
+      }
+
+      expected.add(text)
+    }
+
+    expect late == CommandResult { ..early, stdout: expected }
+  })
+}
+
+// Cuts a transcript before each step that isn't the probe.
+fn parts_of(transcript: Str) -> List<Text> {
+  var parts: List<Text> = [""]
+  for line in transcript.lines() {
+    if line.starts_with(">") and line != "> {probe}" { parts.push("") }
+    parts[parts.size - 1].add("{line}\n")
+  }
+
+  parts
+}
