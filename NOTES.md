@@ -50,8 +50,10 @@ SPEC.md is a brief, so these were decided without the owner.
 - A restart stops the run if the copy's log doesn't have just the commits that it had when it was killed.
 - Each run starts with every copy up and every link whole, at the default delay. Its clock starts at
   the time of the latest commit, and each transaction takes 1 ms.
-- A time in a script is at most 4,294,967,295 ms. It takes over 16 million waits of that length, in one
-  run or several, to use up the clock, and the run then stops with exit code 101.
+- A time in a script is at most 4,294,967,295 ms, and the clock ends at 72,057,594,037,927,936 ms. A
+  step that needs a later time stops the run, with exit code 1. A transaction needs its deadline only
+  if it has to wait, and a commit needs its time of arrival when it's sent. That commit is kept, so a
+  later run stops at its start if it can't send it again in time.
 - `resume` stops the run if its token has a commit that the store never made, since the session would
   otherwise go on without its guarantees.
 - A store's copies are fixed by `init`. A second run on a store waits for the first to end.

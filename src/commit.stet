@@ -5,6 +5,24 @@ import ./token { CommitId, Token }
 // Milliseconds on the simulated clock.
 pub type Time = Size
 
+const end_of_clock: Time = 1 << 56
+
+pub data OutOfTime {}
+
+pub OutOfTime is Shown {
+  fn text(self) -> LogLine {
+    "that needs a time beyond the end of the clock, at {end_of_clock}ms"
+  }
+}
+
+pub fn time_after(start: Time, milliseconds: u32) -> Time {
+  claim fails == (start + milliseconds > 72_057_594_037_927_936)
+  claim if succeeds { result == start + milliseconds }
+
+  if milliseconds > end_of_clock - start { fail OutOfTime {} }
+  start + milliseconds
+}
+
 // A deletion is a write like any other, so that an older write that arrives late can't undo it.
 pub type Value = text(Text) | deleted
 

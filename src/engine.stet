@@ -1,5 +1,5 @@
 // Plays a script against a store, on a simulated clock, and prints the transcript.
-import ./commit { Time }
+import ./commit { Time, time_after }
 import ./explain
 import ./mending { Loss }
 import ./network { Link, Message, Network }
@@ -62,7 +62,7 @@ fn Engine.take_step(edit self, step: Step) {
     :heal(link) => @heal(link)
     :kill(index) => @kill(index)
     :restart(index) => @restart(index)
-    :wait(duration) => @advance_to(@now + duration)
+    :wait(duration) => @advance_to(time_after(@now, duration))
     :settle => while @network.next_due() is some(due) { @advance_to(due) }
     :show => @show()
   }
@@ -201,17 +201,17 @@ fn Engine.show(self) {
 
 fn Engine.route(edit self, request: Request) {
   // Each transaction takes a millisecond, so a write that's later in the script is the later write.
-  @advance_to(@now + 1)
+  start = time_after(@now, 1)
+  @advance_to(start)
 
   session = request.transaction.session
-  deadline = @now + request.patience
   @say("{session} has seen {@token_text(session)}")
 
   var is_waiting = false
   loop {
     token = @store.sessions.tokens.of(session)
     statuses = @store.statuses()
-    decision = routing.decide(statuses, token, request.placement, @now, deadline)
+    decision = routing.decide(statuses, token, request.placement, @now, start + request.patience)
     if not (is_waiting and decision is :wait) {
       for reason in explain.passed_over(
         @store.copies, statuses, token, request.placement, decision,
@@ -230,6 +230,7 @@ fn Engine.route(edit self, request: Request) {
       }
       :decline => return @say("{session} is declined, and nothing was read or written")
       :wait => {
+        deadline = time_after(start, request.patience)
         if not is_waiting { @say("{session} waits, until {deadline}ms at the latest") }
         is_waiting = true
         @advance_to(min(@network.next_due() else deadline, deadline))

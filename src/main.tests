@@ -900,6 +900,28 @@ test "a wait past the end of the clock stops the run" with scenarios {
   })
 }
 
+test "the clock's last millisecond can be used, by a session that needn't wait" with scenarios {
+  with_store(() => {
+    start_clock_at(end_of_clock - 1000)
+    expect play("wait 999ms\nann: get plan")
+      .ends_with("{end_of_clock}ms  plan is deleted, from east:1\n")
+    expect run_command("run db", input: "wait 1s\nann: get plan")
+      == CommandResult { ..failure(1, out_of_time), stdout: "> wait 1s\n> ann: get plan\n" }
+  })
+}
+
+test "a commit that can't arrive before the clock ends is kept, and stops each run" with scenarios {
+  with_store(() => {
+    start_clock_at(end_of_clock - 100)
+    result = run_command("run db", input: "ann: set plan gold")
+    expect result == CommandResult { ..failure(1, out_of_time), stdout: result.stdout }
+    expect result.stdout.contains("committed as east:2")
+
+    expect run_command("run db", input: "show") == failure(1, out_of_time)
+    expect io.read_text("db/copy-east.log").contains("gold")
+  })
+}
+
 // Moves each time in a transcript on by `shift`, and says whether they all stay on the clock.
 fn shifted(transcript: Str, shift: Int) -> (Text, Bool) {
   var text = "", fits = true

@@ -1,5 +1,5 @@
 // The simulated links between copies, and the commits that are on their way.
-import ./commit { Time }
+import ./commit { Time, time_after }
 import ./token { CommitId, CopyIndex }
 
 // A length of time in a script. It's bounded so that using up the clock takes millions of steps.
@@ -37,7 +37,7 @@ pub fn Network.set_delay(edit self, link: Link, delay: Milliseconds) { @delays[l
 
 // Returns when something that's sent now would arrive.
 pub fn Network.due(self, link: Link, now: Time) -> Time {
-  now + (@delays.get(link) else default_delay)
+  time_after(now, @delays.get(link) else default_delay)
 }
 
 pub fn Network.send(edit self, id: CommitId, to: CopyIndex, now: Time) {

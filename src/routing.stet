@@ -16,13 +16,14 @@ fn Placement.allows(self, index: CopyIndex) -> Bool {
 
 fn Status.can_serve(self, token: Token) -> Bool { self is :up(applied) and applied.covers(token) }
 
-// `statuses` has an item for each copy, and the session gives up at `deadline`.
+// `statuses` has an item for each copy, and the session gives up at `deadline`. That may be beyond
+// the end of the clock, which is no matter to a session that's served at once.
 pub fn decide(
   statuses: [Status],
   token: Token,
   placement: Placement,
   now: Time,
-  deadline: Time,
+  deadline: Int,
 ) -> Decision {
   require if placement is :prefer(index) | :only(index) { index < statuses.size }
 
