@@ -781,8 +781,11 @@ test "two runs at once act as if one ran after the other" (first: Concurrent, se
 }
 
 // Pauses a run before each of its file operations in turn, and calls `meanwhile` during the pause.
-fn run_with_pause(script: Str, meanwhile: concurrent fn()) -> CommandResult {
-  last_operation = 150
+fn run_with_pause(
+  script: Str,
+  meanwhile: concurrent fn(),
+  last_operation: Int = 150,
+) -> CommandResult {
   operation = each(1..=last_operation)
   (result, paused) = sim.pause_at_file_operation(
     operation,
@@ -854,6 +857,20 @@ test "whenever a store is replaced, a run plays on the new one in full or not at
     if not shown.contains("plan is not set") {
       expect result.exit_code == 0 and shown.contains(`plan is "gold", from east:1`)
     }
+  })
+}
+
+test "whenever a store is replaced as it's recovered or mended, the new one gets none of it"
+    with scenarios {
+  set_time_limit(120s)
+  with_store(() => {
+    _ = play(gold_everywhere)
+    spoil("copy-east.log", "gold", "gxld")
+    spoil("sessions.log", "[2]", "[0]")
+    if each(false, true) { write_file("db/unfinished", "") }
+
+    _ = run_with_pause("", replace_store, last_operation: 300)
+    if io.exists("old") { expect logs_on_disk().all((_, log) => log.is_empty()) }
   })
 }
 
