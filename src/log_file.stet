@@ -69,9 +69,13 @@ pub fn replay(path: Path, accept: fn([u8]) -> Bool) -> Ending {
 
 // Puts all that a log reads as on the disk, by copying it to a new file. A sync wouldn't do: a
 // record whose sync once failed still reads back, but no later sync saves it.
-pub fn rewrite(path: Path) {
+// `check` can still call it off, once both files are open.
+pub fn rewrite(path: Path, check: fn() fails io.Error) {
   file = io.open(path)
-  io.save_with(path, add => file.read_with(add))
+  io.save_with(path, add => {
+    file.read_with(add)
+    check()
+  })
 }
 
 // Opens a log that has been replayed, and cuts off its unfinished record. It refuses a log that

@@ -230,7 +230,7 @@ pub fn open(folder: Path, copies: Copies) -> Store {
   lock = io.lock("{folder}/")
   if read_copies(folder) != copies { fail io.error(copies_path(folder), :changed) }
 
-  if io.exists(unfinished_path(folder)) { rewrite_logs(folder, copies) }
+  if io.exists(unfinished_path(folder)) { rewrite_logs(folder, lock, copies) }
   logs = copies.names.map(name => node.recover(copy_path(folder, name), copies.names.size))
   saved = sessions.recover(sessions_path(folder), copies.names.size)
 
@@ -301,9 +301,10 @@ fn mend(folder: Path, lock: io.Lock, edit nodes: List<Node>) {
 }
 
 // A run that failed or was killed may have left a record that reads back but isn't on the disk.
-fn rewrite_logs(folder: Path, copies: Copies) {
+fn rewrite_logs(folder: Path, lock: io.Lock, copies: Copies) {
   for file in copies.names.map(name => copy_file(name)) + [sessions_file] {
-    log_file.rewrite(file_details.resolve_inside(folder, file, :follow))
+    path = file_details.resolve_inside(folder, file, :follow)
+    log_file.rewrite(path, () => check_in_place(folder, lock))
   }
 }
 
