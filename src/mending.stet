@@ -16,6 +16,9 @@ Forgotten is Json { is_saved = true }
 
 // `made` has every commit that's in any of the logs.
 pub fn losses_in(logs: [Recovered], made: Token) -> List<Loss> {
+  claim result.is_empty()
+    == every origin, log in logs { log.replica.applied.count(origin) >= made.count(origin) }
+
   var losses = List<Loss>()
   for origin, log in logs {
     last_number = made.count(origin)
@@ -30,8 +33,46 @@ pub fn losses_in(logs: [Recovered], made: Token) -> List<Loss> {
 // Gives every copy every commit that any has. The first gathers them, and the rest take its.
 // This only adds to the logs, a synced record at a time, so it's safe to stop it anywhere.
 pub fn share_all(edit nodes: List<Node>) {
-  for other in 1..nodes.size { nodes[0].catch_up_with(nodes[other].replica) }
-  for other in 1..nodes.size { nodes[other].catch_up_with(nodes[0].replica) }
+  proved require nodes.size > 0 and every up in nodes { up.held.is_empty() }
+
+  claim if succeeds { have_only(nodes, old nodes) }
+  claim if succeeds {
+    every up in nodes { has_all_of(up, old nodes) }
+  }
+
+  for other in 1..nodes.size {
+    invariant have_only(nodes, old nodes) and has_all_of(nodes[0], (old nodes)[..other])
+    invariant every at in other..nodes.size {
+      identical(nodes[at].replica, (old nodes)[at].replica)
+    }
+
+    nodes[0].catch_up_with(nodes[other].replica)
+  }
+
+  for other in 1..nodes.size {
+    invariant have_only(nodes, old nodes)
+    invariant every done in 0..other { has_all_of(nodes[done], old nodes) }
+
+    nodes[other].catch_up_with(nodes[0].replica)
+  }
+}
+
+// Says that the copy has each commit that any of these had.
+pub spec fn has_all_of(up: Node, before: [Node]) -> Bool {
+  every other in before {
+    every id, _ in other.replica.commits { up.replica.commits.has(id) }
+  }
+}
+
+// Says that these are the same copies, and that each commit is just as one of them had it before.
+pub spec fn have_only(nodes: [Node], before: [Node]) -> Bool {
+  nodes.size == before.size and every at, up in nodes {
+    up.held.is_empty()
+      and up.copy_count == before[at].copy_count
+      and every id, commit in up.replica.commits {
+        any other in before { identical(other.replica.commits.get(id), commit) }
+      }
+  }
 }
 
 pub fn save_forgotten(path: Path, seen: Token) {

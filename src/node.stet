@@ -35,6 +35,10 @@ claim every commit: Commit { json.decode_saved<Commit>(json.encode(commit)) == c
 
 // Rebuilds a replica from its log, without changing the file.
 pub fn recover(path: Path, copy_count: Size) -> Recovered {
+  claim if succeeds {
+    every id, _ in result.replica.commits { id.origin < copy_count }
+  }
+
   var replica = Replica.new()
   ending = log_file.replay(path, record => {
     commit = json.decode_saved<Commit>(record) catch _ { return false }
@@ -76,6 +80,14 @@ pub fn Node.apply(edit self, take commit: Commit) {
 // Applies each commit that another copy has and this one lacks, in the order that the other did.
 pub fn Node.catch_up_with(edit self, other: Replica) {
   proved require @held.is_empty()
+
+  claim if succeeds {
+    every id: CommitId {
+      identical(@replica.commits.get(id), (old @replica).commits.get(id) else other.commits.get(id))
+    }
+  }
+
+  claim @held.is_empty() and @copy_count == old @copy_count
 
   for id, commit in other.commits {
     if @replica.applied.has(id) { continue }

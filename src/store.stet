@@ -131,6 +131,12 @@ pub spec fn Store.has_seen_all_of(self, session: Str, before: Store, other: Str)
   }
 }
 
+spec fn Store.credits_authors(self) -> Bool {
+  every id: CommitId {
+    if @commit(id) is some(commit) { @sessions.tokens.of(commit.session).has(id) }
+  }
+}
+
 pub spec fn Store.holds_nothing_ready(self) -> Bool {
   every slot in @slots {
     if slot is :up(up) { up.holds_nothing_ready() }
@@ -214,25 +220,64 @@ pub fn read_copies(folder: Path) -> Copies {
   found else fail Damaged { file: "copies", line: 1 }
 }
 
-// Starts every copy from its log, and mends the store if a log has lost what the others can make up
-// for. No record is changed until all are known to agree.
 // `copies` is what the caller read before it had the lock, so the store may have been replaced.
 pub fn open(folder: Path, copies: Copies) -> Store {
   claim if succeeds { result.copies == copies and result.holds_nothing_ready() }
 
   // Each session has all its own commits, even one whose token a crash kept from being saved.
-  claim if succeeds {
-    every id: CommitId {
-      if result.commit(id) is some(commit) { result.sessions.tokens.of(commit.session).has(id) }
-    }
-  }
+  claim if succeeds { result.credits_authors() }
 
   lock = io.lock("{folder}/")
   if read_copies(folder) != copies { fail io.error(copies_path(folder), :changed) }
 
   if io.exists(unfinished_path(folder)) { rewrite_logs(folder, lock, copies) }
-  logs = copies.names.map(name => node.recover(copy_path(folder, name), copies.names.size))
+  var logs = List<node.Recovered>()
+  for name in copies.names {
+    logs.push(node.recover(copy_path(folder, name), copies.names.size))
+  }
+
   saved = sessions.recover(sessions_path(folder), copies.names.size)
+  start(folder, lock, copies, logs, saved)
+}
+
+// Starts every copy from its log, and mends the store if a log has lost what the others can make up
+// for. No record is changed until all are known to agree.
+fn start(
+  folder: Path,
+  take lock: io.Lock,
+  copies: Copies,
+  take logs: List<node.Recovered>,
+  take saved: sessions.Recovered,
+) -> Store {
+  proved require every log in logs {
+    every id, _ in log.replica.commits { id.origin < logs.size }
+  }
+
+  proved require logs.size == copies.names.size
+
+  claim if succeeds {
+    result.copies == copies and result.holds_nothing_ready() and result.credits_authors()
+  }
+
+  // No commit that any log holds is lost or changed, so its id is never given to another.
+  claim if succeeds {
+    every log in old logs {
+      every id, commit in log.replica.commits { result.commit(id) == commit }
+    }
+  }
+
+  // Whatever a dropped line said that a session had seen, no copy is behind it.
+  claim if succeeds and (old saved).ending.torn_bytes > 0 { result.mended is not none }
+  claim if succeeds and result.mended is not none {
+    every slot in result.slots { slot.replica().applied.covers(result.made) }
+  }
+
+  // That line is only cut off once the copies have made up for it.
+  claim before sessions.start(_, recovered) {
+    if recovered.ending.torn_bytes > 0 {
+      mending.share_all returned _ and mending.save_forgotten returned _
+    }
+  }
 
   made = made_in(logs)
   check_logs_agree(logs, copies)
@@ -247,33 +292,36 @@ pub fn open(folder: Path, copies: Copies) -> Store {
     saved.ending.torn_bytes > 0 or not mending.have_what_was_forgotten(logs, forgotten_path(folder))
   needs_mending = may_go_backward or not losses.is_empty() or io.exists(mending_path(folder))
 
-  spec recovered = logs
-  var repairs = List<Repair>(), nodes = List<Node>()
-  for index, log in take logs {
-    invariant nodes.size == index
-    invariant every at, up in nodes {
-      identical(up.replica, recovered[at].replica)
-        and up.held.is_empty()
-        and up.copy_count == recovered.size
-    }
+  repairs = repairs_in(logs, saved, copies)
 
-    name = copies.names[index]
-    repairs.push(Repair { file: copy_file(name), torn_bytes: log.ending.torn_bytes })
-    nodes.push(node.start(copy_path(folder, name), copies.names.size, log))
+  spec recovered = logs
+  var nodes = start_copies(folder, copies, logs)
+  if needs_mending { mend(folder, lock, edit nodes) }
+  prove have_only_from(nodes, recovered)
+  prove if needs_mending {
+    every up in nodes { up.replica.applied.covers(made) }
+  } by {
+    prove every up in nodes { up.replica.applied.covers(made) } by {
+      covers_if_it_has_each(up.replica.applied, made)
+    }
   }
 
-  repairs.push(Repair { file: sessions_file, torn_bytes: saved.ending.torn_bytes })
-  repairs.retain(repair => repair.torn_bytes > 0)
+  proof origins_have_every_commit(recovered, nodes, made)
 
-  if needs_mending { mend(folder, lock, edit nodes) }
   if may_go_backward { mending.save_forgotten(forgotten_path(folder), made) }
 
   // This cuts off the bad line, so it comes after all that makes up for it.
   var started = sessions.start(sessions_path(folder), saved)
   check_in_place(folder, lock)
 
+  spec running = nodes
   var slots = List<Slot>()
-  for up in take nodes { slots.push(:up(up)) }
+  for index, up in take nodes {
+    invariant slots.size == index
+    invariant every at, slot in slots { slot is :up(kept) and identical(kept, running[at]) }
+
+    slots.push(:up(up))
+  }
 
   prove every slot in slots { made.covers(slot.replica().applied) } by {
     covers_if_it_has_each(made, slot.replica().applied)
@@ -290,8 +338,48 @@ pub fn open(folder: Path, copies: Copies) -> Store {
   Store { folder, lock, copies, slots, sessions: started, made, repairs, mended }
 }
 
+fn repairs_in(logs: [node.Recovered], saved: sessions.Recovered, copies: Copies) -> List<Repair> {
+  var repairs = List<Repair>()
+  for index, log in logs {
+    repairs.push(Repair { file: copy_file(copies.names[index]), torn_bytes: log.ending.torn_bytes })
+  }
+
+  repairs.push(Repair { file: sessions_file, torn_bytes: saved.ending.torn_bytes })
+  repairs.retain(repair => repair.torn_bytes > 0)
+  repairs
+}
+
+fn start_copies(folder: Path, copies: Copies, take logs: List<node.Recovered>) -> List<Node> {
+  claim if succeeds { are_started_from(result, old logs, copies.names.size) }
+
+  var nodes = List<Node>()
+  for index, log in take logs {
+    invariant are_started_from(nodes, (old logs)[..index], copies.names.size)
+
+    nodes.push(node.start(copy_path(folder, copies.names[index]), copies.names.size, log))
+  }
+
+  nodes
+}
+
+spec fn are_started_from(nodes: [Node], logs: [node.Recovered], copy_count: Size) -> Bool {
+  nodes.size == logs.size and every at, up in nodes {
+    identical(up.replica, logs[at].replica) and up.held.is_empty() and up.copy_count == copy_count
+  }
+}
+
 // Gives every copy every commit. If this is stopped, the next run is left to finish it.
 fn mend(folder: Path, lock: io.Lock, edit nodes: List<Node>) {
+  proved require nodes.size > 0 and every up in nodes { up.held.is_empty() }
+
+  claim if succeeds { mending.have_only(nodes, old nodes) }
+  claim if succeeds {
+    every up in nodes { mending.has_all_of(up, old nodes) }
+  }
+
+  claim before mending.share_all(_) { io.open_to_write(mending_path(folder), _, true) returned _ }
+  claim before io.remove(_, _) { mending.share_all returned _ }
+
   check_in_place(folder, lock)
   _ = io.open_to_write(mending_path(folder))
   mending.share_all(edit nodes)
@@ -327,6 +415,10 @@ fn check_in_place(folder: Path, lock: io.Lock) {
 
 // Returns the commits that are in any of the logs.
 fn made_in(logs: [node.Recovered]) -> Token {
+  claim every id: CommitId {
+    result.has(id) == any log in logs { log.replica.commits.has(id) }
+  }
+
   var made = Token.empty()
   for log in logs { made = made.merged(log.replica.applied) }
   made
@@ -334,8 +426,24 @@ fn made_in(logs: [node.Recovered]) -> Token {
 
 // Compares each commit with the one in the first log that has its id.
 fn check_logs_agree(logs: [node.Recovered], copies: Copies) {
+  claim succeeds == every a in logs {
+    every b in logs { agree(a.replica, b.replica) }
+  }
+
   for index, log in logs {
+    invariant every a in logs[..index] {
+      every b in logs[..index] { agree(a.replica, b.replica) }
+    }
+
     for id, commit in log.replica.commits {
+      invariant every earlier in logs[..index] {
+        every done, found in log.replica.commits {
+          if not _rest.has(done) and earlier.replica.commits.has(done) {
+            earlier.replica.commits.get(done) == found
+          }
+        }
+      }
+
       first = logs[..index].find_where(earlier => earlier.replica.applied.has(id)) else continue
       if logs[first].replica.commits.get(id) != commit {
         fail Disagreement {
@@ -344,14 +452,22 @@ fn check_logs_agree(logs: [node.Recovered], copies: Copies) {
           commit: copies.id_text(id),
         }
       }
+
+      prove every earlier in logs[..index] {
+        if earlier.replica.commits.has(id) { earlier.replica.commits.get(id) == commit }
+      } by {
+        equal_commits_chain(
+          earlier.replica.commits.get(id),
+          logs[first].replica.commits.get(id),
+          commit,
+        )
+      }
     }
   }
 }
 
 fn check_tokens(tokens: Tokens, made: Token, copies: Copies) {
-  claim if succeeds {
-    every session: Text { made.covers(tokens.of(session)) }
-  }
+  claim succeeds == every session: Text { made.covers(tokens.of(session)) }
 
   for session, token in tokens.by_session {
     id = token.beyond(made).first() else continue

@@ -50,3 +50,36 @@ proof fn held_commits_wait_for_others(store: Store, index: CopyIndex) {
     }
   }
 }
+
+// Says that each commit on these copies is just as one of the logs had it.
+spec fn have_only_from(nodes: [Node], logs: [node.Recovered]) -> Bool {
+  every up in nodes {
+    every id, commit in up.replica.commits {
+      any log in logs { identical(log.replica.commits.get(id), commit) }
+    }
+  }
+}
+
+// Once no copy lacks a commit of its own, it has each just as every log and every other copy does.
+proof fn origins_have_every_commit(logs: [node.Recovered], nodes: [Node], made: Token) {
+  require every log in logs {
+    every id, _ in log.replica.commits { id.origin < nodes.size and made.has(id) }
+  }
+
+  require every a in logs {
+    every b in logs { agree(a.replica, b.replica) }
+  }
+
+  require have_only_from(nodes, logs)
+  require every origin, up in nodes { up.replica.applied.count(origin) >= made.count(origin) }
+
+  claim every log in logs {
+    every id, commit in log.replica.commits { nodes[id.origin].replica.commits.get(id) == commit }
+  }
+
+  claim every up in nodes {
+    every id, commit in up.replica.commits {
+      id.origin < nodes.size and made.has(id) and nodes[id.origin].replica.commits.get(id) == commit
+    }
+  }
+}
