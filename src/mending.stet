@@ -8,8 +8,7 @@ import ./token { CommitId, CommitNumber, Token }
 // Commits that their own origin's log has lost, and that other copies still have.
 pub data Loss { first: CommitId, last_number: CommitNumber }
 
-// Commits that any session may have seen, though a dropped line means that its token doesn't say
-// so.
+// Commits that any session may have seen, whatever its token says since a line was dropped.
 data Forgotten { seen: Token }
 
 Forgotten is Json { is_saved = true }

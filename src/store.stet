@@ -2,8 +2,7 @@
 // - `copies`: one record, with the names of the copies.
 // - `copy-NAME.log`: the commits that this copy has applied, in that order.
 // - `sessions.log`: a session's token, each time that it changed.
-// - `forgotten`: one record, of what every copy has to keep since sessions.log lost a line, if it
-//   has.
+// - `forgotten`: one record, of the commits made before sessions.log last lost a line, if it has.
 //
 // The empty file `unfinished` is there from the start of a run until it ends well. It needn't
 // survive a power cut, since after one, all that reads back is on the disk.
@@ -220,6 +219,7 @@ pub fn read_copies(folder: Path) -> Copies {
   found else fail Damaged { file: "copies", line: 1 }
 }
 
+// Waits for the store's lock, reads its logs and starts it.
 // `copies` is what the caller read before it had the lock, so the store may have been replaced.
 pub fn open(folder: Path, copies: Copies) -> Store {
   claim if succeeds { result.copies == copies and result.holds_nothing_ready() }
@@ -297,18 +297,15 @@ fn start(
   spec recovered = logs
   var nodes = start_copies(folder, copies, logs)
   if needs_mending { mend(folder, lock, edit nodes) }
-  prove have_only_from(nodes, recovered)
-  prove if needs_mending {
-    every up in nodes { up.replica.applied.covers(made) }
+  if may_go_backward { mending.save_forgotten(forgotten_path(folder), made) }
+
+  prove every up in nodes {
+    if needs_mending { up.replica.applied.covers(made) }
   } by {
-    prove every up in nodes { up.replica.applied.covers(made) } by {
-      covers_if_it_has_each(up.replica.applied, made)
-    }
+    if needs_mending { covers_if_it_has_each(up.replica.applied, made) }
   }
 
   proof origins_have_every_commit(recovered, nodes, made)
-
-  if may_go_backward { mending.save_forgotten(forgotten_path(folder), made) }
 
   // This cuts off the bad line, so it comes after all that makes up for it.
   var started = sessions.start(sessions_path(folder), saved)
@@ -362,12 +359,6 @@ fn start_copies(folder: Path, copies: Copies, take logs: List<node.Recovered>) -
   nodes
 }
 
-spec fn are_started_from(nodes: [Node], logs: [node.Recovered], copy_count: Size) -> Bool {
-  nodes.size == logs.size and every at, up in nodes {
-    identical(up.replica, logs[at].replica) and up.held.is_empty() and up.copy_count == copy_count
-  }
-}
-
 // Gives every copy every commit. If this is stopped, the next run is left to finish it.
 fn mend(folder: Path, lock: io.Lock, edit nodes: List<Node>) {
   proved require nodes.size > 0 and every up in nodes { up.held.is_empty() }
@@ -377,6 +368,7 @@ fn mend(folder: Path, lock: io.Lock, edit nodes: List<Node>) {
     every up in nodes { mending.has_all_of(up, old nodes) }
   }
 
+  // The mark is on the disk before the work begins, and stays until all of it is done.
   claim before mending.share_all(_) { io.open_to_write(mending_path(folder), _, true) returned _ }
   claim before io.remove(_, _) { mending.share_all returned _ }
 
@@ -426,14 +418,10 @@ fn made_in(logs: [node.Recovered]) -> Token {
 
 // Compares each commit with the one in the first log that has its id.
 fn check_logs_agree(logs: [node.Recovered], copies: Copies) {
-  claim succeeds == every a in logs {
-    every b in logs { agree(a.replica, b.replica) }
-  }
+  claim succeeds == all_agree(logs)
 
   for index, log in logs {
-    invariant every a in logs[..index] {
-      every b in logs[..index] { agree(a.replica, b.replica) }
-    }
+    invariant all_agree(logs[..index])
 
     for id, commit in log.replica.commits {
       invariant every earlier in logs[..index] {

@@ -1,4 +1,4 @@
-// Lemmas that follow from the claims on Store.
+// Lemmas that follow from the claims on Store, and those that starting one needs.
 part of store
 
 // Any two copies that have every commit show the same records.
@@ -51,6 +51,18 @@ proof fn held_commits_wait_for_others(store: Store, index: CopyIndex) {
   }
 }
 
+spec fn all_agree(logs: [node.Recovered]) -> Bool {
+  every a in logs {
+    every b in logs { agree(a.replica, b.replica) }
+  }
+}
+
+spec fn are_started_from(nodes: [Node], logs: [node.Recovered], copy_count: Size) -> Bool {
+  nodes.size == logs.size and every at, up in nodes {
+    identical(up.replica, logs[at].replica) and up.held.is_empty() and up.copy_count == copy_count
+  }
+}
+
 // Says that each commit on these copies is just as one of the logs had it.
 spec fn have_only_from(nodes: [Node], logs: [node.Recovered]) -> Bool {
   every up in nodes {
@@ -66,11 +78,7 @@ proof fn origins_have_every_commit(logs: [node.Recovered], nodes: [Node], made: 
     every id, _ in log.replica.commits { id.origin < nodes.size and made.has(id) }
   }
 
-  require every a in logs {
-    every b in logs { agree(a.replica, b.replica) }
-  }
-
-  require have_only_from(nodes, logs)
+  require all_agree(logs) and have_only_from(nodes, logs)
   require every origin, up in nodes { up.replica.applied.count(origin) >= made.count(origin) }
 
   claim every log in logs {
