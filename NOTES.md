@@ -1,26 +1,11 @@
 # Notes
 
 ## Open questions
-SPEC.md is a brief, so these were decided without the owner.
-
 - **Should a copy that lacks only others' commits be mended, if a session may have forgotten them?**
   It is. The ticket on spoiled logs says that they're sent again. But once a line has been dropped from
   sessions.log, Ann's token may not say that she read gold, so a copy that loses gold later would show
   her basic, against rules 2 and 9. So the store is also mended whenever a copy lacks a commit that was
   made before that line was dropped. The alternative is to give every session all of those commits.
-- **What is a "later" write, when two copies take writes to one record without hearing of each
-  other?** The one that the script made last wins, on every copy. Nothing is refused for a conflict,
-  so two sessions that read a record and then write it may overwrite each other. If Ann moves to gold
-  at east, and billing then reads basic at west and writes it back, Ann is shown basic again. The
-  alternative is to give each record one copy that takes its writes, and decline when that's down.
-- **Are the copies separate processes?** No. One process runs them all, each with a file of its own,
-  on a simulated network and clock, so that a script always gives the same transcript.
-- **Does a session outlast a run?** Yes. The store keeps each session's token under its name.
-- **Must the store open on a disk that leaves garbage after a power cut?** It may not. If an unfinished
-  record has a stray newline in it, the log counts as damaged until someone cuts that end off. The
-  alternative is to drop every bad line at a log's end, which would also drop real damage there.
-- **Should a token say which store it came from?** It doesn't. So `resume` takes another store's token
-  if this store has commits with those ids, and the session then gets none of what it saw there.
 
 ## Rules that must always hold
 1. I always see my own committed writes, or later ones.
@@ -37,6 +22,12 @@ SPEC.md is a brief, so these were decided without the owner.
     finishes the job.
 
 ## Other rules
+- One process runs all the copies, each with a file of its own, on a simulated network and clock. So a
+  script always gives the same transcript.
+- A session outlasts a run. The store keeps its token under its name.
+- Of two writes to one record, the one that the script made last wins, on every copy, and nothing is
+  refused for a conflict. If Ann moves to gold at east, and billing then reads basic at west and writes
+  it back, Ann is shown basic again.
 - A session begins, having seen nothing, when its name is first used. It can't have a step's name.
 - A token gains the commits whose values the session read, not all that its copy had. So a session
   doesn't wait for commits to records that it never looked at, unless they came earlier from the same
@@ -73,4 +64,5 @@ SPEC.md is a brief, so these were decided without the owner.
 - The store stays shut, with no record changed and a message that names the commit, if a session has
   seen a commit that no copy has, or if two logs disagree on what an id names.
 - A bad last line in a log is taken for an unfinished write: it's dropped, and the transcript says so.
-  A bad line anywhere else stops the store from opening, and no record is changed.
+  A missing log, or a bad line before a log's last, keeps the store shut, and no record is changed. So
+  does an unfinished record that a disk has left with a stray newline in it.

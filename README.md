@@ -32,7 +32,8 @@ with two devices, a commit that's held back and two killed copies:
     tmp/main run tmp/db examples/plan-change.txt
 
 The exit code is 0 if the script ran, even if a session was declined. It's 1 if the store can't be
-used or refuses a token, and 2 for a bad command line or script, none of which is then run.
+used, refuses a token or needs a time beyond the end of its clock, and 2 for a bad command line or
+script, none of which is then run.
 
 ## Scripts
 
@@ -57,6 +58,9 @@ Names of copies and sessions are made of a to z, digits, `-` and `_`. A key or a
 ASCII, or any text as a JSON string, as in `set plan "Gold Plus"`. An escape for half a surrogate pair
 is a mistake.
 
+A token doesn't name its store. So `resume` takes another store's token if this one has commits with
+those ids, and the session then gets none of what it saw there.
+
 Each `cut` and `kill` looks at every commit that's on its way, and each `restart` reads a whole log. So
 a script with tens of thousands of them can take minutes.
 
@@ -69,6 +73,39 @@ minute (four syncs each) and 130 MB, and opening that store again took 0.3 s.
 
 The empty file `unfinished` means that a run is going on, or that the last one stopped early. Leave it
 there. It tells the next run to copy each log, which makes sure that all of it is on the disk.
+
+## When a log is spoiled
+
+A bad last line in a log is dropped. If a copy then lacks commits of its own that another copy has, or
+if that line was in `sessions.log`, opening the store *mends* it. Every copy gets every commit that any
+has, before the first step:
+
+         2ms  dropped an unfinished record of 132 bytes from copy-east.log
+         2ms  east has lost east:2, which it gets back
+         2ms  every copy is brought up to date, and has east:2
+
+Each commit that a copy gains takes a sync, so filling an empty log with 100,000 took 24 s. Mending
+uses two more files, which you should leave there too. `mending` tells the next run to finish a job
+that was stopped. `forgotten` says what the copies had when `sessions.log` last lost a line, and the
+store is mended again if one of them loses any of that.
+
+The store stays shut, with exit code 1 and no record changed, in these cases:
+
+| The message says | To get going again |
+|-|-|
+| A copy's log is damaged at some line, or is missing | Keep a backup of the folder. Then cut that log at the bad line, keeping just the lines before it, or put an empty file in its place. The copy gets the rest back from the others |
+| `sessions.log` is damaged at some line, or is missing | Keep a backup, and cut or restore that file. Then run `settle` before serving anyone |
+| A log has lost a commit that a session has seen | No copy has that commit. Restore a log that does |
+| Two logs disagree on a commit | Keep a backup, and restore or empty the log that doesn't belong to this store |
+
+**Whole lines that are lost from `sessions.log` can't be noticed.** Sessions keep their own writes, but
+forget the reads and merges in those lines, so a copy that's behind may show one the old plan. So after
+cutting or restoring that file, run `settle` before serving anyone:
+
+    echo settle | tmp/main run tmp/db
+
+Nor can it be noticed if a commit is lost from every copy along with each line of `sessions.log` that
+had it. That looks like a write that a crash cut off.
 
 ## What's proved
 
@@ -99,6 +136,9 @@ a write once it has made it, read it, or been given it by a merge or a token.
 - **A change is logged before it counts.** A commit or a token is written and synced before it's
   applied, and its JSON reads back as it was. Opening a store gives each session all its own commits
   that are in the logs, even if a crash lost its token.
+- **Mending loses nothing.** A store that opens has each commit that it read from any copy's log,
+  unchanged and under the same id. If it was mended, as it always is after a bad last line in
+  `sessions.log`, every copy has every commit. That line is only cut off once they do.
 
 ## Where the proofs stop
 
@@ -113,11 +153,11 @@ a write once it has made it, read it, or been given it by a merge or a token.
 ## What's checked at run time
 
 Opening a store checks each record's checksum, that each log is in an order that its copy could have
-applied, that the logs agree on what each id names, and that no copy has lost a commit of its own
-which another copy or a session has seen. Restarting a copy checks that its log has just the commits
-that it had when it was killed. Both check that no log changed as it was read, and that the folder
-wasn't replaced. `resume` checks that its token's commits were made. If a check fails, the run stops.
-The proofs rely on these checks.
+applied, that the logs agree on what each id names, and that some copy has each commit which a
+session has seen. Restarting a copy checks that its log has just the commits that it had when it was
+killed. Both check that no log changed as it was read, and that the folder wasn't replaced. Mending
+checks that a copy has a commit's prerequisites before it applies it. `resume` checks that its token's
+commits were made. If a check fails, the run stops. The proofs rely on these checks.
 
 ## What's only tested
 
@@ -127,6 +167,10 @@ The proofs rely on these checks.
   which copy serves, and the millisecond at which each commit arrives and each wait ends.
 - Recovery from a kill, a power cut or a failing disk, during a transaction, a merge or a `resume`, and
   two runs at once.
+- That a store is mended just when it should be, and that a session then never goes backward. The random
+  scripts also run with the ends of logs spoiled in between, and a run that mends is stopped by a kill,
+  a power cut or a failing disk at each file operation.
+- That each step stops the run if it needs a time beyond the end of the clock, and only then.
 - That a run loses no commit and spoils no store when its folder is replaced or its logs are linked.
 - That a sound store always opens, and that a sound copy always restarts.
 - Reading scripts and logs, and the transcript's wording.

@@ -471,6 +471,24 @@ test "the store stays shut if two copies disagree on a commit that its origin lo
   })
 }
 
+test "a log that's missing or bad before its last line shuts the store, until it's cut or emptied"
+    with scenarios {
+  with_store(() => {
+    _ = play(scattered)
+    if each(true, false) {
+      remove_file("db/copy-east.log")
+      expect refusal().contains(`"db/copy-east.log": no such file`)
+      write_file("db/copy-east.log", "")
+    } else {
+      spoil("copy-east.log", "half", "hxlf")
+      expect refusal().contains(`"db/copy-east.log" is damaged at line 2`)
+      write_file("db/copy-east.log", io.read_text("db/copy-east.log").lines()[0] + "\n")
+    }
+
+    expect_scattered_is_mended()
+  })
+}
+
 // Ann has read gold, which only east has. The last line of sessions.log is all that says so.
 const ann_read_gold =
   "ops at east: set plan basic\nsettle\nops at east: set plan gold\nann: get plan"
@@ -501,6 +519,15 @@ test "a read that sessions.log has lost still counts after a copy loses that com
     spoil("copy-west.log", "gold", "gxld")
     expect play("ann at west: get plan").contains(`plan is "gold"`)
     expect play("") == ""
+  })
+}
+
+test "settling makes up for whole lines that sessions.log has lost" with scenarios {
+  with_store(() => {
+    _ = play(ann_read_gold)
+    write_file("db/sessions.log", "")
+    _ = play("settle")
+    expect play("ann at west: get plan").contains(`plan is "gold"`)
   })
 }
 

@@ -24,3 +24,10 @@ tail -n 1 out | grep -qF 'plan is "2000", from east:2001'
 echo 'ann only east: get key100000; get large' | "$PROGRAM" run db > out
 grep -qF 'key100000 is "value", from west:1' out
 [ "$(sed -n 's/.*large is "\(x*\)".*/\1/p' out | wc -c)" -eq 10000001 ]
+
+# East loses its whole log, and gets all of that back before the first step.
+: > db/copy-east.log
+echo 'ann only east wait 0ms: get plan; get key100000' | "$PROGRAM" run db > out
+grep -qF 'east has lost east:1 to east:2001, which it gets back' out
+grep -qF 'plan is "2000", from east:2001' out
+grep -qF 'key100000 is "value", from west:1' out
