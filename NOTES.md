@@ -1,11 +1,7 @@
 # Notes
 
 ## Open questions
-- **Should a copy that lacks only others' commits be mended, if a session may have forgotten them?**
-  It is. The ticket on spoiled logs says that they're sent again. But once a line has been dropped from
-  sessions.log, Ann's token may not say that she read gold, so a copy that loses gold later would show
-  her basic, against rules 2 and 9. So the store is also mended whenever a copy lacks a commit that was
-  made before that line was dropped. The alternative is to give every session all of those commits.
+None.
 
 ## Rules that must always hold
 1. I always see my own committed writes, or later ones.
@@ -13,21 +9,31 @@
 3. No copy shows a transaction before those that it depended on, or shows just part of one.
 4. When I merge two devices' tokens, both keep everything that either had seen.
 5. What I was told is committed, and what I was shown, survives a kill or a power cut.
-6. I'm only kept waiting, or declined, while no copy that I may use has caught up with me.
+6. I'm only kept waiting, or declined, while no copy that I may use has caught up with me. The one
+   exception is a transaction with checks, whose copy also needs the last write to each checked record.
 7. Once every commit has arrived, all the copies show the same records.
 8. No commit that any copy's log still holds is lost or changed by mending, and its id is never given
    to another commit.
 9. A bad last line in sessions.log never lets me see an older value than I've seen.
 10. Rules 8 and 9 stay true if the run that mends is killed, or loses power, at any point. The next run
     finishes the job.
+11. A check (`latest`, `expect` or `absent`) always shows me the record's last write in the whole store,
+    whichever copy serves me. So if my transaction commits, all that it expected was true just then.
+12. A refused transaction writes nothing, and I'm never afterward shown anything older than it showed
+    me, even after a kill or a power cut.
 
 ## Other rules
 - One process runs all the copies, each with a file of its own, on a simulated network and clock. So a
   script always gives the same transcript.
 - A session outlasts a run. The store keeps its token under its name.
-- Of two writes to one record, the one that the script made last wins, on every copy, and nothing is
-  refused for a conflict. If Ann moves to gold at east, and billing then reads basic at west and writes
-  it back, Ann is shown basic again.
+- Of two writes to one record, the one that the script made last wins, on every copy. Only a failed
+  check refuses a transaction. If Ann moves to gold at east, and billing then reads basic at west and
+  writes it back with no check, Ann is shown basic again.
+- After "has seen", the transcript names each checked record's last write, once each, in order of first
+  mention. An "is behind" line names the highest commit from each origin that the copy lacks, among the
+  token and those last writes.
+- A check counts as a read, for the token and for what the commit depends on. Waiting or being declined
+  adds nothing to a token, not even the last writes that the transcript named.
 - A session begins, having seen nothing, when its name is first used. It can't have a step's name.
 - A token gains the commits whose values the session read, not all that its copy had. So a session
   doesn't wait for commits to records that it never looked at, unless they came earlier from the same
@@ -57,8 +63,9 @@
 - Opening a store *mends* it if a copy's log lacks commits of its own that another copy has, or if a
   bad last line is dropped from sessions.log. Every copy then gets every commit that any has, on disk,
   before the first step and in no simulated time.
-- After such a line, the store is mended again if a copy loses any commit that it then had, or if the
-  file `forgotten` is spoiled. Otherwise, a copy that lacks only others' commits is sent them again.
+- After such a line, a session may have forgotten what it saw. So the store is mended again if a copy
+  loses any commit that it then had, even another copy's, or if the file `forgotten` is spoiled.
+  Otherwise, a copy that lacks only others' commits is sent them again.
 - A session doesn't get back the reads and merges in a line that's dropped, so its token may be smaller.
 - A run that finishes a stopped run's mending names only the copies that still lack their own commits.
 - The store stays shut, with no record changed and a message that names the commit, if a session has
