@@ -26,7 +26,8 @@ import ./sessions { Sessions, Tokens, gains_only }
 import ./token { CommitId, CopyIndex, Token, covers_if_it_has_each }
 import ./transaction { Found, Outcome, Transaction }
 
-// A copy's place in the store. What a killed copy had is kept only to check its log against.
+// A copy's place in the store. What a killed copy had is kept to check its log against, and because
+// it may have a record's last write. No session is served from it.
 pub type Slot = up(Node) | down(had: Replica)
 
 // An open store, which other runs wait for.
@@ -94,7 +95,7 @@ pub unique type Store {
     if succeeds and (old self).holds_nothing_ready() { @holds_nothing_ready() }
   }
 
-pub spec fn Slot.replica(self) -> Replica {
+pub fn Slot.replica(self) -> read Replica {
   match self {
     :up(up) => up.replica
     :down(had) => had
@@ -492,6 +493,19 @@ spec fn has_credited(tokens: Tokens, replica: Replica, origin: CopyIndex) -> Boo
 // Returns the time of the latest commit on any copy that's up, or 0 if there's none.
 pub fn Store.latest_time(self) -> Time {
   @slots.map(slot => if slot is :up(up) { up.replica.latest_time } else { 0 }).max() else 0
+}
+
+// Returns the write to this record that will win once every commit has arrived, if it has any. Each
+// commit is on its origin at least, so that's the latest that any copy has, up or down.
+pub fn Store.last_write(self, key: Str) -> Stamp? {
+  var last: Stamp? = none
+  for slot in @slots {
+    version = slot.replica().records.get(key) else continue
+    if last is some(stamp) and not version.stamp.is_later_than(stamp) { continue }
+    last = version.stamp
+  }
+
+  last
 }
 
 pub fn Store.statuses(self) -> List<Status> {

@@ -5,6 +5,7 @@ with Fs, Disk, FileInfo, FileControl = FakeDisk.new()
 
 const east_and_west = Copies { names: ["east", "west"] }
 const east = 0
+const west = 1
 const first_commit = CommitId { origin: east, number: 1 }
 
 // Makes a store in which ann has committed one write at east.
@@ -24,6 +25,28 @@ test "a commit and its session's token survive a power cut" {
   expect token.has(first_commit) and store.made == token
   expect store.statuses() == [:up(token), :up(Token.empty())]
   expect store.repairs.is_empty()
+}
+
+test "a record's last write is the latest on any copy, even a deletion on one that's down" {
+  create_with_plan("db", "gold")
+  var store = open("db", east_and_west)
+  expect store.last_write("plan") == Stamp { id: first_commit, time: 1 }
+  expect store.last_write("bill") is none
+
+  // West's write is earlier than east's, ties with it, or is later.
+  now = each(1, 2, 3)
+  delete = Transaction { session: "bob", operations: [:write("plan", :deleted)] }
+  _ = store.execute(Transaction { ..delete, session: "ann" }, east, 2)
+  _ = store.execute(delete, west, now)
+  for index in each<List<CopyIndex>>([], [east], [west], [east, west]) { _ = store.kill(index) }
+
+  winner = if now < 2 {
+    CommitId { origin: east, number: 2 }
+  } else {
+    CommitId { origin: west, number: 1 }
+  }
+
+  expect store.last_write("plan")?.id == winner
 }
 
 test "a session gets back a commit whose token a crash tore" {
