@@ -207,14 +207,21 @@ fn Engine.route(edit self, request: Request) {
   session = request.transaction.session
   @say("{session} has seen {@token_text(session)}")
 
+  for key in request.transaction.checked_keys() {
+    @say(explain.last_write(@store.copies, key, @store.last_write(key)))
+  }
+
+  // Nothing is committed while the session waits, so these stay the last writes.
+  last_writes = @store.needed_for(request.transaction.checks)
   var is_waiting = false
   loop {
     token = @store.sessions.tokens.of(session)
+    needed = token.merged(last_writes)
     statuses = @store.statuses()
-    decision = routing.decide(statuses, token, request.placement, @now, start + request.patience)
+    decision = routing.decide(statuses, needed, request.placement, @now, start + request.patience)
     if not (is_waiting and decision is :wait) {
       for reason in explain.passed_over(
-        @store.copies, statuses, token, request.placement, decision,
+        @store.copies, statuses, needed, request.placement, decision,
       ) {
         @say(reason)
       }

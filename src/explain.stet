@@ -1,6 +1,6 @@
 // The transcript's longer explanations.
 import json
-import ./commit { Value }
+import ./commit { Stamp, Value }
 import ./copies { Copies }
 import ./node { Node }
 import ./replica { Version }
@@ -13,7 +13,7 @@ import ./transaction { Reading }
 pub fn passed_over(
   copies: Copies,
   statuses: [Status],
-  token: Token,
+  needed: Token,
   placement: Placement,
   decision: Decision,
 ) -> List<Text> {
@@ -23,7 +23,7 @@ pub fn passed_over(
     name = copies.names[index]
     reasons.push(match statuses[index] {
       :down => "{name} is down"
-      :up(applied) => "{name} is behind: it lacks {copies.ids_text(token.beyond(applied))}"
+      :up(applied) => "{name} is behind: it lacks {copies.ids_text(needed.beyond(applied))}"
     })
   }
 
@@ -44,6 +44,11 @@ pub fn commit_count(count: Size) -> Text { count.with_noun("commit", "commits") 
 pub fn run_of_ids(copies: Copies, first: CommitId, last_number: CommitNumber) -> Text {
   if first.number == last_number { return copies.id_text(first) }
   "{copies.id_text(first)} to {copies.id_text(CommitId { ..first, number: last_number })}"
+}
+
+pub fn last_write(copies: Copies, key: Str, last: Stamp?) -> Text {
+  stamp = last else return "{script.spell(key)} has never been written"
+  "{script.spell(key)} was last written by {copies.id_text(stamp.id)}"
 }
 
 pub fn reading(copies: Copies, result: Reading) -> Text {

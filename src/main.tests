@@ -333,6 +333,50 @@ test "a token with a commit that was never made stops the run" with scenarios {
   })
 }
 
+test "a check is sent to a copy that has the record's last write, and counts as a read"
+    with scenarios {
+  with_store(() => {
+    expect_transcript_after(
+      "ann at east: set plan gold; set bill 30\nann at east: set offer half",
+      """
+        > bob at west: latest plan; latest "home zone"; latest plan; set roaming on
+             3ms  bob has seen nothing
+             3ms  plan was last written by east:1
+             3ms  "home zone" has never been written
+             3ms  west is behind: it lacks east:1
+             3ms  east has caught up with bob, and serves it
+             3ms  plan is "gold", from east:1
+             3ms  "home zone" is not set
+             3ms  plan is "gold", from east:1
+             3ms  committed as east:3, which depends on east:1
+             3ms  bob's token is now east:3
+             3ms  east:3 is sent out: west gets it at 103ms, north gets it at 103ms
+        """,
+    )
+  })
+}
+
+test "a check that's declined adds nothing to the token" with scenarios {
+  with_store(() => {
+    expect_transcript_after(
+      "ann at east: delete plan\nkill east",
+      """
+        > bob only west wait 5ms: latest plan
+             2ms  bob has seen nothing
+             2ms  plan was last written by east:1
+             2ms  west is behind: it lacks east:1
+             2ms  bob waits, until 7ms at the latest
+             7ms  west is behind: it lacks east:1
+             7ms  bob is declined, and nothing was read or written
+        > bob only west: get plan
+             8ms  bob has seen nothing
+             8ms  west has caught up with bob, and serves it
+             8ms  plan is not set
+        """,
+    )
+  })
+}
+
 test "a script with a mistake changes nothing" with scenarios {
   with_store(() => {
     write_file("script", "ann: set plan gold\nann at south: get plan\n")

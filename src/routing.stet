@@ -16,8 +16,9 @@ fn Placement.allows(self, index: CopyIndex) -> Bool {
 
 fn Status.can_serve(self, token: Token) -> Bool { self is :up(applied) and applied.covers(token) }
 
-// `statuses` has an item for each copy, and the session gives up at `deadline`. That may be beyond
-// the end of the clock, which is no matter to a session that's served at once.
+// `statuses` has an item for each copy. `token` has what the session has seen, and the last write
+// to each record that it checks. The session gives up at `deadline`. That may be beyond the end of
+// the clock, which is no matter to a session that's served at once.
 pub fn decide(
   statuses: [Status],
   token: Token,

@@ -5,7 +5,7 @@ import ./copies { Copies, name_chars }
 import ./network { Link, Milliseconds }
 import ./routing { Placement }
 import ./token { CommitId, CommitNumber, CopyIndex, Token }
-import ./transaction { Operation, Transaction }
+import ./transaction { Check, Operation, Transaction }
 
 const default_patience: Milliseconds = 1000
 
@@ -100,9 +100,31 @@ fn read_request(edit input: Scanner, copies: Copies) -> Request {
     fail input.error("expected a colon, as in ann at east: get plan")
   }
 
-  var operations: List<Operation> = [read_operation(edit input)]
-  while input.eat_token(";") { operations.push(read_operation(edit input)) }
-  Request { transaction: Transaction { session, operations }, placement, patience }
+  Request { transaction: read_transaction(edit input, session), placement, patience }
+}
+
+fn read_transaction(edit input: Scanner, session: Str) -> Transaction {
+  var checks = List<Check>(), operations = List<Operation>()
+  loop {
+    start = next_offset(edit input)
+    if read_check(edit input) is some(check) {
+      if not operations.is_empty() {
+        fail input.error_at(start, "a check has to come before any get, set or delete")
+      }
+
+      checks.push(check)
+    } else {
+      operations.push(read_operation(edit input))
+    }
+
+    if not input.eat_token(";") { return Transaction { session, checks, operations } }
+  }
+}
+
+// Returns none, and reads nothing, if what comes next isn't a check.
+fn read_check(edit input: Scanner) -> Check? {
+  if not input.eat_keyword("latest", word_chars) { return none }
+  Check { key: read_text(edit input, "a key") }
 }
 
 fn read_operation(edit input: Scanner) -> Operation {

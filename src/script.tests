@@ -28,6 +28,23 @@ test "a transaction names its session, and may name a copy and how long it waits
   expect request_of("ann wait 4294967295ms: get plan").patience == 4294967295
 }
 
+test "a transaction may begin with checks, or have nothing else" {
+  expect request_of(`ann: latest plan; latest "home zone"; get bill`).transaction == Transaction {
+    session: "ann",
+    checks: [Check { key: "plan" }, Check { key: "home zone" }],
+    operations: [:get("bill")],
+  }
+
+  expect request_of("latest: latest latest").transaction
+    == Transaction { session: "latest", checks: [Check { key: "latest" }], operations: [] }
+}
+
+test "a check after a get, a set or a delete is a mistake" {
+  operation = each("get bill", "set a 10", "delete a")
+  expect mistake_in("ann: latest a; {operation}; latest plan")
+    == "1:26 a check has to come before any get, set or delete"
+}
+
 test "other steps begin with a keyword" {
   expect step_of("delay west east 2s") == :delay(Link(0, 1), 2000)
   expect step_of("wait 0ms") == :wait(0) and step_of("settle") == :settle

@@ -24,7 +24,7 @@ import ./replica { Replica, agree, copies_converge }
 import ./routing { Status }
 import ./sessions { Sessions, Tokens, gains_only }
 import ./token { CommitId, CopyIndex, Token, covers_if_it_has_each }
-import ./transaction { Found, Outcome, Transaction }
+import ./transaction { Check, Found, Outcome, Transaction }
 
 // A copy's place in the store. What a killed copy had is kept to check its log against, and because
 // it may have a record's last write. No session is served from it.
@@ -506,6 +506,16 @@ pub fn Store.last_write(self, key: Str) -> Stamp? {
   }
 
   last
+}
+
+// Returns what a copy has to have applied before it can run these checks.
+pub fn Store.needed_for(self, checks: [Check]) -> Token {
+  var needed = Token.empty()
+  for check in checks {
+    if @last_write(check.key) is some(stamp) { needed.include(stamp.id) }
+  }
+
+  needed
 }
 
 pub fn Store.statuses(self) -> List<Status> {

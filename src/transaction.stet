@@ -6,7 +6,11 @@ import ./token { CopyIndex, Token }
 
 pub type Operation = get(key: Text) | write(key: Text, value: Value)
 
-pub data Transaction { session: Text, operations: List<Operation> }
+// A read that has to find the record's last write in the whole store.
+pub data Check { key: Text }
+
+// The checks run before the operations.
+pub data Transaction { session: Text, checks: List<Check> = [], operations: List<Operation> }
 
 // `own` is what the same transaction wrote a moment before.
 pub type Found = nothing | stored(Version) | own(Value)
@@ -14,6 +18,11 @@ pub data Reading { key: Text, found: Found }
 
 // `commit` is none if the transaction only reads.
 pub data Outcome { readings: List<Reading>, commit: Commit?, token: Token }
+
+// Returns each checked record once, in order of first mention.
+pub fn Transaction.checked_keys(self) -> List<Text> {
+  Set.of(@checks.map(check => check.key)).keys()
+}
 
 // `replica` belongs to the copy `origin`, and `token` is the session's.
 pub fn Transaction.run(
@@ -64,6 +73,12 @@ pub fn Transaction.run(
   }
 
   var seen = copy token, readings = List<Reading>(), writes = Map<Text, Value>()
+  for check in @checks {
+    found = look_up(check.key, writes, replica)
+    if found is :stored(version) { seen.include(version.stamp.id) }
+    readings.push(Reading { key: check.key, found })
+  }
+
   for at, operation in @operations {
     invariant every key: Text { writes.get(key) == last_write(@operations[..at], key) }
     invariant writes.is_empty() == every done in @operations[..at] { done is :get(_) }
