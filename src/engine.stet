@@ -248,7 +248,12 @@ fn Engine.route(edit self, request: Request) {
 
 fn Engine.report(self, session: Str, before: Token, outcome: Outcome) {
   copies = @store.copies
-  for reading in outcome.readings { @say(explain.reading(copies, reading)) }
+  for reading in outcome.readings {
+    @say(explain.reading(copies, reading))
+    if reading.unmet is some(expected) { @say(explain.unmet(reading.key, expected)) }
+  }
+
+  if outcome.is_refused() { @say("{session} is refused, and nothing was written") }
   if outcome.commit is some(commit) {
     needs = copies.token_text(commit.needs)
     @say("committed as {copies.id_text(commit.stamp.id)}, which depends on {needs}")

@@ -7,7 +7,7 @@ import ./replica { Version }
 import ./routing { Decision, Placement, Status }
 import ./script
 import ./token { CommitId, CommitNumber, CopyIndex, Token }
-import ./transaction { Reading }
+import ./transaction { Expectation, Reading }
 
 // Says what's wrong with each copy that was tried before the decision was reached.
 pub fn passed_over(
@@ -58,6 +58,15 @@ pub fn reading(copies: Copies, result: Reading) -> Text {
     :stored(version) => record(copies, result.key, version)
     :own(written) => "{key} is {value(written)}, from this transaction"
   }
+}
+
+pub fn unmet(key: Str, expected: Expectation) -> Text {
+  wanted = match expected {
+    :text(text) => json.quote(text)
+    :absent => "absent"
+  }
+
+  "{script.spell(key)} was expected to be {wanted}"
 }
 
 // Lists the records that a copy shows, and then the commits that it holds back.

@@ -113,8 +113,11 @@ fn read_transaction(edit input: Scanner, session: Str) -> Transaction {
       }
 
       checks.push(check)
+    } else if read_operation(edit input) is some(operation) {
+      operations.push(operation)
     } else {
-      operations.push(read_operation(edit input))
+      or_check = if operations.is_empty() { ", or a check: latest, expect or absent" } else { "" }
+      fail input.error("expected get, set or delete{or_check}")
     }
 
     if not input.eat_token(";") { return Transaction { session, checks, operations } }
@@ -123,17 +126,28 @@ fn read_transaction(edit input: Scanner, session: Str) -> Transaction {
 
 // Returns none, and reads nothing, if what comes next isn't a check.
 fn read_check(edit input: Scanner) -> Check? {
-  if not input.eat_keyword("latest", word_chars) { return none }
-  Check { key: read_text(edit input, "a key") }
+  if input.eat_keyword("latest", word_chars) {
+    return Check { key: read_text(edit input, "a key") }
+  }
+
+  if input.eat_keyword("absent", word_chars) {
+    return Check { key: read_text(edit input, "a key"), expected: :absent }
+  }
+
+  if not input.eat_keyword("expect", word_chars) { return none }
+
+  key = read_text(edit input, "a key")
+  Check { key, expected: :text(read_text(edit input, "a value")) }
 }
 
-fn read_operation(edit input: Scanner) -> Operation {
+// The same, for a `get`, a `set` or a `delete`.
+fn read_operation(edit input: Scanner) -> Operation? {
   if input.eat_keyword("get", word_chars) { return :get(read_text(edit input, "a key")) }
   if input.eat_keyword("delete", word_chars) {
     return :write(read_text(edit input, "a key"), :deleted)
   }
 
-  if not input.eat_keyword("set", word_chars) { fail input.error("expected get, set or delete") }
+  if not input.eat_keyword("set", word_chars) { return none }
 
   key = read_text(edit input, "a key")
   :write(key, :text(read_text(edit input, "a value")))

@@ -29,11 +29,16 @@ test "a transaction names its session, and may name a copy and how long it waits
 }
 
 test "a transaction may begin with checks, or have nothing else" {
-  expect request_of(`ann: latest plan; latest "home zone"; get bill`).transaction == Transaction {
-    session: "ann",
-    checks: [Check { key: "plan" }, Check { key: "home zone" }],
-    operations: [:get("bill")],
-  }
+  expect request_of(`ann: latest plan; absent "home zone"; expect a b; get bill`).transaction
+    == Transaction {
+      session: "ann",
+      checks: [
+        Check { key: "plan" },
+        Check { key: "home zone", expected: :absent },
+        Check { key: "a", expected: :text("b") },
+      ],
+      operations: [:get("bill")],
+    }
 
   expect request_of("latest: latest latest").transaction
     == Transaction { session: "latest", checks: [Check { key: "latest" }], operations: [] }
@@ -41,7 +46,8 @@ test "a transaction may begin with checks, or have nothing else" {
 
 test "a check after a get, a set or a delete is a mistake" {
   operation = each("get bill", "set a 10", "delete a")
-  expect mistake_in("ann: latest a; {operation}; latest plan")
+  check = each("latest plan", "expect plan basic", "absent plan")
+  expect mistake_in("ann: latest a; {operation}; {check}")
     == "1:26 a check has to come before any get, set or delete"
 }
 
@@ -79,12 +85,23 @@ test "any key and value can be written in a script" (key: Text, value: Text) {
   expect request.transaction.operations == [:write(key, :text(value)), :get(key)]
 }
 
+test "any key and value can be checked" (key: Text, value: Text) {
+  request = request_of("ann: expect {spell(key)} {spell(value)}; absent {json.quote(key)}")
+  expect request.transaction.checks
+    == [Check { key, expected: :text(value) }, Check { key, expected: :absent }]
+}
+
 test "a mistake is reported with its place" {
   expect mistake_in("\nann at south: get plan") == "2:8 expected one of the copies: east, west"
   expect mistake_in("ann get plan") == "1:5 expected a colon, as in ann at east: get plan"
   expect mistake_in("Ann: get a")
     == "1:1 expected a session's name, made of a to z, digits, - and _"
   expect mistake_in("ann: get plan;") == "1:15 expected get, set or delete"
+  expect mistake_in("ann: expects plan gold")
+    == "1:6 expected get, set or delete, or a check: latest, expect or absent"
+  expect mistake_in("ann: expect plan; set plan gold") == "1:17 expected a value"
+  expect mistake_in("ann: absent plan gold") == "1:18 expected the end of the line"
+  expect mistake_in("ann: latest") == "1:12 expected a key"
   expect mistake_in("ann: set plan") == "1:14 expected a value"
   expect mistake_in("ann: set plan Gold Plus") == "1:20 expected the end of the line"
   expect mistake_in("ann: set plan Café") == "1:15 a value with this character needs quotes"

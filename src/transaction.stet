@@ -6,18 +6,25 @@ import ./token { CopyIndex, Token }
 
 pub type Operation = get(key: Text) | write(key: Text, value: Value)
 
-// A read that has to find the record's last write in the whole store.
-pub data Check { key: Text }
+// What a check may ask of a record. One that's deleted or not set is `absent`.
+pub type Expectation = text(Text) | absent
+
+// A read that has to find the record's last write in the whole store. `latest` expects nothing.
+pub data Check { key: Text, expected: Expectation? = none }
 
 // The checks run before the operations.
 pub data Transaction { session: Text, checks: List<Check> = [], operations: List<Operation> }
 
 // `own` is what the same transaction wrote a moment before.
 pub type Found = nothing | stored(Version) | own(Value)
-pub data Reading { key: Text, found: Found }
 
-// `commit` is none if the transaction only reads.
+// `unmet` is what was expected instead, if this is a check that failed.
+pub data Reading { key: Text, found: Found, unmet: Expectation? = none }
+
+// The checks' readings come first. `commit` is none if the transaction only reads, or is refused.
 pub data Outcome { readings: List<Reading>, commit: Commit?, token: Token }
+
+pub fn Outcome.is_refused(self) -> Bool { @readings.any(reading => reading.unmet is not none) }
 
 // Returns each checked record once, in order of first mention.
 pub fn Transaction.checked_keys(self) -> List<Text> {
@@ -74,9 +81,13 @@ pub fn Transaction.run(
 
   var seen = copy token, readings = List<Reading>(), writes = Map<Text, Value>()
   for check in @checks {
-    found = look_up(check.key, writes, replica)
-    if found is :stored(version) { seen.include(version.stamp.id) }
-    readings.push(Reading { key: check.key, found })
+    reading = check.run(replica)
+    if reading.found is :stored(version) { seen.include(version.stamp.id) }
+    readings.push(reading)
+  }
+
+  if readings.any(reading => reading.unmet is not none) {
+    return Outcome { readings, commit: none, token: seen }
   }
 
   for at, operation in @operations {
@@ -104,6 +115,17 @@ pub fn Transaction.run(
   commit = Commit { stamp, session: @session, needs: seen, writes }
   seen.include(stamp.id)
   Outcome { readings, commit, token: seen }
+}
+
+fn Check.run(self, replica: Replica) -> Reading {
+  found = look_up(@key, Map(), replica)
+  is_met = match @expected {
+    none => true
+    some(:text(wanted)) => found is :stored(Version { value: :text(text), .. }) and text == wanted
+    some(:absent) => found is :nothing | :stored(Version { value: :deleted, .. })
+  }
+
+  Reading { key: @key, found, unmet: if is_met { none } else { @expected } }
 }
 
 fn look_up(key: Str, writes: Map<Text, Value>, replica: Replica) -> Found {
