@@ -19,6 +19,7 @@ data Running {
 }
 
 // - `held`: each copy and commit that has arrived there, but isn't applied.
+// - `expected_readings`: what the step has yet to say about records, and whether it's refused.
 // - `has_bad_session_line`: whether the next run will drop one. That takes nothing from `seen`.
 // - `forgotten`: what any session may have seen, for all that sessions.log still says.
 // - `expected_mending`: what the run has yet to say about mending the store.
@@ -183,12 +184,19 @@ fn Model.begin_transaction(edit self, words: [Str], operations: Str) {
   }
 
   [session, .., "wait", patience] = words else panic("each random transaction has a wait")
-  @running = Running {
-    session,
-    allowed,
-    deadline: @now + time_in(patience),
-    operations: operations.split(';').map(part => Text(part.trim())),
+  parts = operations.split(';').map(part => Text(part.trim()))
+  @running = Running { session, allowed, deadline: @now + time_in(patience), operations: parts }
+
+  for key in Set.of(parts.filter_map(part => checked_key(part))) {
+    @expected_readings.push_back(match @last_write(key) {
+      some(order) => "{key} was last written by {@made[order].id}"
+      none => "{key} has never been written"
+    })
   }
+}
+
+fn checked_key(operation: Str) -> Text? {
+  if operation.words().list() is ["latest" | "expect" | "absent", key, ..] { key } else { none }
 }
 
 fn Model.made_at(self, origin: Str) -> List<Made> { @made.filter(made => made.origin == origin) }
@@ -261,7 +269,8 @@ fn Model.observe(edit self, event: Str) {
       expect @best_copy(running) is none and @now == running.deadline
       @step_end = @now
     }
-    [key, "is", ..] if keys.any(known => known == key) => {
+    [_, "is", "refused", ..] => expect @expected_readings.pop_front() == event
+    [key, "is" | "was" | "has", ..] if keys.any(known => known == key) => {
       expect @expected_readings.pop_front() == event
     }
     else => {}
@@ -272,6 +281,9 @@ fn Model.observe(edit self, event: Str) {
 fn Model.latest(self, key: Str, ids: Set<Text>) -> Size? {
   @made.find_last_where(made => ids.has(made.id) and made.writes.has(key))
 }
+
+// The same, of all the commits that were ever made, wherever they are.
+fn Model.last_write(self, key: Str) -> Size? { @made.find_last_where(made => made.writes.has(key)) }
 
 fn Model.reading(self, key: Str, order: Size) -> Text {
   "{key} is {@made[order].writes[key]}, from {@made[order].id}"
@@ -290,8 +302,12 @@ fn Model.apply(edit self, name: Str, id: Str) {
 }
 
 fn Model.best_copy(self, running: Running) -> Text? {
-  seen = @seen[running.session]
-  running.allowed.first_where(name => not @down.has(name) and @applied[name].has_all(seen))
+  var needed = copy @seen[running.session]
+  for key in running.operations.filter_map(operation => checked_key(operation)) {
+    if @last_write(key) is some(order) { needed.add(@made[order].id) }
+  }
+
+  running.allowed.first_where(name => not @down.has(name) and @applied[name].has_all(needed))
 }
 
 fn writes_of(operations: [Text]) -> Map<Text, Text> {
@@ -310,6 +326,16 @@ fn Model.serve(edit self, name: Str) {
   expect @best_copy(running) == name
   @step_end = @now
 
+  var is_refused = false
+  for operation in running.operations {
+    key = checked_key(operation) else continue
+    if not @check(running.session, key, operation) { is_refused = true }
+  }
+
+  if is_refused {
+    return @expected_readings.push_back("{running.session} is refused, and nothing was written")
+  }
+
   for index, operation in running.operations {
     key = operation.strip_prefix("get ") else continue
     shown = @latest(key, @applied[name])
@@ -321,17 +347,44 @@ fn Model.serve(edit self, name: Str) {
 
     if writes_of(running.operations[..index]).get(key) is some(own) {
       @expected_readings.push_back("{key} is {own}, from this transaction")
-    } else if shown is some(order) {
-      @expected_readings.push_back(@reading(key, order))
-      @seen[running.session].add(@made[order].id)
-      @seen[running.session].add_all(@made[order].causes)
     } else {
-      @expected_readings.push_back("{key} is not set")
+      @read(running.session, key, shown)
     }
   }
 
   // One that writes isn't finished until it commits.
   if not writes_of(running.operations).is_empty() { @running = Running { ..running, server: name } }
+}
+
+fn Model.read(edit self, session: Str, key: Str, shown: Size?) {
+  order = shown else return @expected_readings.push_back("{key} is not set")
+  @expected_readings.push_back(@reading(key, order))
+  @seen[session].add(@made[order].id)
+  @seen[session].add_all(@made[order].causes)
+}
+
+// Returns whether a check passes. It makes no difference which copy serves it.
+fn Model.check(edit self, session: Str, key: Str, operation: Str) -> Bool {
+  last = @last_write(key)
+  @read(session, key, last)
+
+  actual: Text = if last is some(order) and @made[order].writes[key] != "deleted" {
+    @made[order].writes[key]
+  } else {
+    "absent"
+  }
+
+  wanted: Text = match operation.words().list() {
+    ["expect", _, value] => "\"{value}\""
+    ["absent", _] => "absent"
+    else => return true
+  }
+
+  if actual != wanted {
+    @expected_readings.push_back("{key} was expected to be {wanted}")
+  }
+
+  actual == wanted
 }
 
 fn Model.commit(edit self, id: Str) {
@@ -351,6 +404,11 @@ fn Model.commit(edit self, id: Str) {
 pub fn Model.random_script(self, edit rng: random.Rng, step_count: Int) -> Text {
   // The script can't know where its writes will be served, so this only guesses each copy's count.
   var script = "", counts = Map.of(@copy_names, name => (name, Int(@made_at(name).size)))
+  var values = Map<Text, Text>()
+  for made in @made {
+    for key, value in made.writes { values[key] = value }
+  }
+
   for _ in 0..step_count {
     var names = copy @copy_names
     rng.shuffle(edit names)
@@ -368,7 +426,7 @@ pub fn Model.random_script(self, edit rng: random.Rng, step_count: Int) -> Text 
       10 => "merge {pick(edit rng, session_names)} {pick(edit rng, session_names)}"
       11 | 12 if token is some(ids) => "resume {pick(edit rng, session_names)} {ids}"
       else => {
-        transaction = random_transaction(edit rng, names[0], time)
+        transaction = random_transaction(edit rng, names[0], time, edit values)
         if transaction.contains("only") and transaction.contains("set") { counts[names[0]] += 1 }
         transaction
       }
@@ -391,9 +449,16 @@ fn random_token(edit rng: random.Rng, counts: Map<Text, Int>) -> Text? {
   if ids.is_empty() { none } else { ids.join(",") }
 }
 
-fn random_transaction(edit rng: random.Rng, copy_name: Str, patience: Str) -> Text {
+// `values` is a guess at what each record holds, so that checks often pass and often fail.
+fn random_transaction(
+  edit rng: random.Rng,
+  copy_name: Str,
+  patience: Str,
+  edit values: Map<Text, Text>,
+) -> Text {
   var operations = List<Text>()
-  for _ in 0..=rng.below(3) {
+  while rng.below(3) == 0 { operations.push(random_check(edit rng, values)) }
+  for _ in 0..if operations.is_empty() { 1 + rng.below(3) } else { rng.below(4) } {
     key = pick(edit rng, keys)
     operations.push(match rng.below(6) {
       0 => "delete {key}"
@@ -402,8 +467,24 @@ fn random_transaction(edit rng: random.Rng, copy_name: Str, patience: Str) -> Te
     })
   }
 
+  for key, value in writes_of(operations) { values[key] = value }
   placement = pick(edit rng, ["", "at {copy_name}", "only {copy_name}"])
   "{pick(edit rng, session_names)} {placement} wait {patience}: {operations.join("; ")}"
+}
+
+fn random_check(edit rng: random.Rng, values: Map<Text, Text>) -> Text {
+  key = pick(edit rng, keys)
+  value: Text = values.get(key) else "deleted"
+  match rng.below(6) {
+    0 | 1 => "latest {key}"
+    2 => "expect {key} {value.trim_chars("\"")}"
+    3 => "absent {key}"
+    else => if value == "deleted" {
+      "absent {key}"
+    } else {
+      "expect {key} {value.trim_chars("\"")}"
+    }
+  }
 }
 
 fn pick(edit rng: random.Rng, choices: [Text]) -> Text { choices[rng.below(choices.size)] }
