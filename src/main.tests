@@ -1240,6 +1240,50 @@ test "whatever fails during a merge or a resume, no device forgets what it was t
   })
 }
 
+// After this, only east has gold, which billing hasn't seen.
+const unseen_upgrade = "ann at east: set plan basic\nsettle\nann at east: set plan gold"
+const stale_sweep = "billing at west: expect plan basic; set plan basic; set bill 10"
+
+test "whatever fails, a refusal writes nothing, and what it showed isn't taken back"
+    with scenarios {
+  with_store(() => {
+    _ = play(unseen_upgrade)
+    told = simulate(() => run_command("run db", input: stale_sweep)).stdout
+
+    if each(true, false) { power_loss() }
+    shown = play("billing at west: get plan")
+    if told.contains(`plan is "gold"`) { expect shown.contains(`plan is "gold"`) }
+
+    settled = play("settle\nshow")
+    expect settled.count(`plan is "gold", from east:2`) == 3 and not settled.contains("bill is")
+  })
+}
+
+test "what a refusal showed isn't taken back when its line in sessions.log goes bad"
+    with scenarios {
+  with_store(() => {
+    expect play("{unseen_upgrade}\n{stale_sweep}").contains("billing is refused")
+    spoil("sessions.log", "billing", "bxlling")
+    expect play("billing at west: get plan").contains(`plan is "gold"`)
+  })
+}
+
+test "whatever fails as a number is claimed, it's never given to two people" with scenarios {
+  with_store(() => {
+    script = "ann at east: absent 555; set 555 ann"
+    ann_was_told = simulate(() => run_command("run db", input: script)).stdout.contains("committed")
+
+    if each(true, false) { power_loss() }
+    bob_has_it = play("bob at west: absent 555; set 555 bob").contains("committed")
+    expect not (ann_was_told and bob_has_it)
+
+    power_loss()
+    winner = if bob_has_it { `"bob", from west:1` } else { `"ann", from east:1` }
+    settled = play("settle\nshow")
+    expect settled.count("555 is {winner}") == 3 and not settled.contains("east:1,west:1")
+  })
+}
+
 test "whatever fails, init makes a whole store or none" with scenarios {
   with_store(() => {
     write_file("look", "show")
@@ -1261,6 +1305,19 @@ test "two runs at once act as if one ran after the other" (first: Concurrent, se
     write_file("second", second.script)
     write_file("look", "show")
     check_concurrent("run db first", "run db second", reads: ["run db look"])
+  })
+}
+
+test "of two runs that claim a number at once, just one gets it" with scenarios {
+  set_time_limit(120s)
+  with_store(() => {
+    write_file("first", "ann at east: absent 555; set 555 ann")
+    write_file("second", "bob at west: absent 555; set 555 bob")
+    write_file("look", "show")
+    check_concurrent("run db first", "run db second", reads: ["run db look"])
+
+    settled = play("settle\nshow")
+    expect ["east:1", "west:1"].any(token => settled.count(" has {token}\n") == 3)
   })
 }
 

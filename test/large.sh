@@ -31,3 +31,21 @@ echo 'ann only east wait 0ms: get plan; get key100000' | "$PROGRAM" run db > out
 grep -qF 'east has lost east:1 to east:2001, which it gets back' out
 grep -qF 'plan is "2000", from east:2001' out
 grep -qF 'key100000 is "value", from west:1' out
+
+# A transaction checks all of those records, and waits while another 2,000 commits arrive.
+{
+  printf 'delay east north 10s\n'
+  seq -f 'ann at east: set plan %g' 2001 4000
+  printf 'bob only north wait 20s: '
+  seq -f 'expect key%g value;' 100000 | tr '\n' ' '
+  echo 'latest large; expect plan 4000; set bill 30'
+} | "$PROGRAM" run db > out
+[ "$(grep -c 'was last written by west:1' out)" = 100001 ]
+grep -qF 'committed as north:1, which depends on east:4001,west:1' out
+
+# Finding a last write reads no log, or 100,000 of these would take minutes.
+{
+  echo 'kill west'
+  seq -f 'bob: absent offer; expect plan basic; set bill %g' 100000
+} | timeout 60 "$PROGRAM" run db > out
+[ "$(grep -c 'bob is refused' out)" = 100000 ]
