@@ -82,6 +82,8 @@ fn Engine.say(self, text: Str) {
 
 // Lets time pass, and delivers each commit that falls due.
 fn Engine.advance_to(edit self, time: Time) {
+  claim every id: CommitId { @store.commit(id) == (old @store).commit(id) }
+
   while @network.take_due(time) is some(message) {
     @now = message.due
     @deliver(message)
@@ -215,6 +217,8 @@ fn Engine.route(edit self, request: Request) {
   last_writes = @store.needed_for(request.transaction.checks)
   var is_waiting = false
   loop {
+    invariant @store.has_last_writes(last_writes, request.transaction.checks)
+
     token = @store.sessions.tokens.of(session)
     needed = token.merged(last_writes)
     statuses = @store.statuses()

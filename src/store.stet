@@ -20,11 +20,11 @@ import ./copies { Copies }
 import ./log_file { Damaged }
 import ./mending { Loss }
 import ./node { Arrival, Node }
-import ./replica { Replica, agree, copies_converge }
+import ./replica { Replica, Version, agree, copies_converge }
 import ./routing { Status }
 import ./sessions { Sessions, Tokens, gains_only }
 import ./token { CommitId, CopyIndex, Token, covers_if_it_has_each }
-import ./transaction { Check, Found, Outcome, Transaction }
+import ./transaction { Check, Found, Outcome, Transaction, is_met }
 
 // A copy's place in the store. What a killed copy had is kept to check its log against, and because
 // it may have a record's last write. No session is served from it.
@@ -90,6 +90,11 @@ pub unique type Store {
     identical(@sessions.tokens, old @sessions.tokens)
   }
 
+  // Only a transaction makes a commit, so no record's last write changes while a session waits.
+  claim every method except [execute] {
+    every id: CommitId { @commit(id) == (old self).commit(id) }
+  }
+
   // Until something fails, which ends the run, no copy holds back a commit that it could apply.
   claim every method {
     if succeeds and (old self).holds_nothing_ready() { @holds_nothing_ready() }
@@ -127,6 +132,49 @@ pub spec fn Store.has_seen_all_of(self, session: Str, before: Store, other: Str)
   every key: Text {
     every stamp: Stamp {
       if before.has_seen(other, key, stamp) { @has_seen(session, key, stamp) }
+    }
+  }
+}
+
+spec fn Store.has_write(self, key: Str, stamp: Stamp) -> Bool {
+  @commit(stamp.id) is some(commit) and commit.stamp == stamp and commit.writes.has(key)
+}
+
+// Says that the commit with this stamp wrote the record, and that no later commit did, anywhere.
+pub spec fn Store.is_last_write(self, key: Str, stamp: Stamp) -> Bool {
+  @has_write(key, stamp) and every id: CommitId {
+    if @commit(id) is some(other) and other.writes.has(key) { not other.stamp.is_later_than(stamp) }
+  }
+}
+
+pub spec fn Store.was_never_written(self, key: Str) -> Bool {
+  every id: CommitId {
+    if @commit(id) is some(commit) { not commit.writes.has(key) }
+  }
+}
+
+// Says that this is the record as its last write left it, or none if it has never been written.
+pub spec fn Store.ends_up_with(self, key: Str, version: Version?) -> Bool {
+  last = version else return @was_never_written(key)
+  @is_last_write(key, last.stamp)
+    and @commit(last.stamp.id) is some(commit)
+    and commit.writes.get(key) == last.value
+}
+
+// Says that each checked record, as its last write left it, is what's expected.
+pub spec fn Store.meets(self, checks: [Check]) -> Bool {
+  every check in checks {
+    every version: Version? {
+      if @ends_up_with(check.key, version) { is_met(check, version) }
+    }
+  }
+}
+
+// Says that the token has the last write to each checked record.
+pub spec fn Store.has_last_writes(self, token: Token, checks: [Check]) -> Bool {
+  every check in checks {
+    every stamp: Stamp {
+      if @is_last_write(check.key, stamp) { token.has(stamp.id) }
     }
   }
 }
@@ -498,8 +546,18 @@ pub fn Store.latest_time(self) -> Time {
 // Returns the write to this record that will win once every commit has arrived, if it has any. Each
 // commit is on its origin at least, so that's the latest that any copy has, up or down.
 pub fn Store.last_write(self, key: Str) -> Stamp? {
+  claim if result is some(stamp) { @is_last_write(key, stamp) } else { @was_never_written(key) }
+
   var last: Stamp? = none
-  for slot in @slots {
+  for index, slot in @slots {
+    invariant if last is some(stamp) { @has_write(key, stamp) }
+    invariant every done in 0..index {
+      if @slots[done].replica().records.get(key) is some(version) {
+        last is some(stamp) and not version.stamp.is_later_than(stamp)
+      }
+    }
+
+    proof shows_a_real_write(self, index, key)
     version = slot.replica().records.get(key) else continue
     if last is some(stamp) and not version.stamp.is_later_than(stamp) { continue }
     last = version.stamp
@@ -510,6 +568,12 @@ pub fn Store.last_write(self, key: Str) -> Stamp? {
 
 // Returns what a copy has to have applied before it can run these checks.
 pub fn Store.needed_for(self, checks: [Check]) -> Token {
+  // It has those last writes, and nothing else that would keep a session waiting.
+  claim @has_last_writes(result, checks)
+  claim every enough: Token {
+    if @has_last_writes(enough, checks) { enough.covers(result) }
+  }
+
   var needed = Token.empty()
   for check in checks {
     if @last_write(check.key) is some(stamp) { needed.include(stamp.id) }
@@ -533,6 +597,38 @@ pub fn Store.execute(edit self, transaction: Transaction, index: CopyIndex, now:
   proved require index < @slots.size
     and @slots[index] is :up(up)
     and up.replica.applied.covers(@sessions.tokens.of(transaction.session))
+    and @has_last_writes(up.replica.applied, transaction.checks)
+
+  // A check shows the record's last write in the whole store. The transaction is refused just if
+  // one of those isn't as expected, and then it writes nothing.
+  claim if succeeds {
+    result.readings.size >= transaction.checks.size and every at, check in transaction.checks {
+      reading = result.readings[at]
+      reading.key == check.key and match reading.found {
+        :nothing => (old self).ends_up_with(check.key, none)
+        :stored(version) => (old self).ends_up_with(check.key, version)
+        :own(_) => false
+      }
+    }
+  }
+
+  claim if succeeds {
+    result.is_refused() == not (old self).meets(transaction.checks)
+  }
+
+  claim if succeeds and result.is_refused() { result.commit is none }
+
+  // No write to a checked record, wherever it is, was unseen when it committed, or can undo it
+  // later.
+  claim if succeeds and result.commit is some(commit) {
+    every check in transaction.checks {
+      every id: CommitId {
+        if (old self).commit(id) is some(other) and other.writes.has(check.key) {
+          commit.stamp.is_later_than(other.stamp)
+        }
+      }
+    }
+  }
 
   // The session is never shown anything older than a write that it has seen, and what it writes
   // comes after them all.
@@ -599,6 +695,8 @@ pub fn Store.execute(edit self, transaction: Transaction, index: CopyIndex, now:
   }
 
   proof held_commits_wait_for_others(self, index)
+  proof shows_what_was_seen(self, index, transaction.session)
+  proof checks_see_the_whole_store(self, index, transaction.checks)
   :up(chosen) = edit @slots[index] else panic("the chosen copy is up")
   token = @sessions.tokens.of(transaction.session)
   outcome = transaction.run(token, chosen.replica, index, now)

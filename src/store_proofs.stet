@@ -22,6 +22,105 @@ pub proof fn settled_copies_match(store: Store, first: CopyIndex, second: CopyIn
   copies_converge(a.replica(), b.replica(), key)
 }
 
+// A copy that has caught up with a session shows each write that it has seen, or a later one.
+proof fn shows_what_was_seen(store: Store, index: CopyIndex, session: Str) {
+  require index < store.slots.size
+
+  spec replica = store.slots[index].replica()
+
+  require replica.applied.covers(store.sessions.tokens.of(session))
+
+  claim every key: Text {
+    every stamp: Stamp {
+      if store.has_seen(session, key, stamp) { replica.has_reached(key, stamp) }
+    }
+  }
+
+  prove every key: Text {
+    every stamp: Stamp {
+      if store.has_seen(session, key, stamp) { replica.has_reached(key, stamp) }
+    }
+  } by {
+    prove store.slots[index].find(stamp.id) is some(commit) and store.commit(stamp.id) == commit
+  }
+}
+
+// What a copy shows of a record is just what that commit's origin wrote.
+proof fn shows_a_real_write(store: Store, index: CopyIndex, key: Str) {
+  require index < store.slots.size
+
+  claim if store.slots[index].replica().records.get(key) is some(version) {
+    store.commit(version.stamp.id) is some(commit)
+      and commit.stamp == version.stamp
+      and commit.writes.get(key) == version.value
+  }
+
+  if store.slots[index].replica().records.get(key) is some(version) {
+    prove store.slots[index].find(version.stamp.id) is some(commit)
+      and commit.stamp == version.stamp
+      and commit.writes.get(key) == version.value
+  }
+}
+
+// A copy that has applied a record's last write shows it, whatever else that copy lacks.
+proof fn shows_the_last_write(store: Store, index: CopyIndex, key: Str) {
+  require index < store.slots.size
+
+  spec replica = store.slots[index].replica()
+
+  require every stamp: Stamp {
+    if store.is_last_write(key, stamp) { replica.applied.has(stamp.id) }
+  }
+
+  claim store.ends_up_with(key, replica.records.get(key))
+
+  shows_a_real_write(store, index, key)
+  if store.last_write(key) is some(stamp) {
+    prove store.is_last_write(key, stamp)
+    prove store.slots[index].find(stamp.id) is some(commit) and store.commit(stamp.id) == commit
+    prove replica.has_reached(key, stamp)
+    prove replica.records.get(key) is some(version) and version.stamp == stamp
+  }
+}
+
+proof fn ends_up_one_way(store: Store, key: Str, version: Version?) {
+  require store.ends_up_with(key, version)
+
+  claim every other: Version? {
+    if store.ends_up_with(key, other) { other == version }
+  }
+}
+
+// So running checks on that copy is as good as running them once every commit has arrived.
+proof fn checks_see_the_whole_store(store: Store, index: CopyIndex, checks: [Check]) {
+  require index < store.slots.size
+
+  spec replica = store.slots[index].replica()
+
+  require store.has_last_writes(replica.applied, checks)
+
+  claim every check in checks {
+    store.ends_up_with(check.key, replica.records.get(check.key))
+  }
+
+  claim store.meets(checks)
+    == every check in checks { is_met(check, replica.records.get(check.key)) }
+
+  prove every check in checks {
+    store.ends_up_with(check.key, replica.records.get(check.key))
+  } by {
+    shows_the_last_write(store, index, check.key)
+  }
+
+  prove every check in checks {
+    every version: Version? {
+      if store.ends_up_with(check.key, version) { version == replica.records.get(check.key) }
+    }
+  } by {
+    ends_up_one_way(store, check.key, replica.records.get(check.key))
+  }
+}
+
 // So a copy's own commit never releases one that it holds back.
 proof fn held_commits_wait_for_others(store: Store, index: CopyIndex) {
   require index < store.slots.size

@@ -41,9 +41,26 @@ pub fn Transaction.run(
 ) -> Outcome {
   proved require replica.applied.covers(token)
 
-  // Each `get` is answered, in order, and the commit has just the last write to each record.
-  claim result.readings == readings_for(@operations, replica)
-  claim (result.commit is none) == every operation in @operations { operation is :get(_) }
+  // Every check is answered, in order, and the transaction is refused just if one fails.
+  spec passes = every check in @checks { is_met(check, replica.records.get(check.key)) }
+
+  claim result.readings.size >= @checks.size
+    and every at, check in @checks { answers(result.readings[at], check, replica) }
+  claim result.is_refused() == not passes
+  claim if not passes {
+    result.readings.size == @checks.size and result.commit is none
+  }
+
+  // Otherwise each `get` is answered, in order, and the commit has just the last write to each
+  // record.
+  claim if passes {
+    result.readings[@checks.size..] == readings_for(@operations, replica)
+  }
+
+  claim if passes {
+    (result.commit is none) == every operation in @operations { operation is :get(_) }
+  }
+
   claim if result.commit is some(commit) {
     every key: Text { commit.writes.get(key) == last_write(@operations, key) }
   }
@@ -80,7 +97,16 @@ pub fn Transaction.run(
   }
 
   var seen = copy token, readings = List<Reading>(), writes = Map<Text, Value>()
-  for check in @checks {
+  for at, check in @checks {
+    invariant readings.size == at
+      and every done, earlier in @checks[..at] { answers(readings[done], earlier, replica) }
+    invariant tracks_all(readings, replica, seen)
+    invariant every enough: Token {
+      if enough.covers(token) and tracks_all(readings, replica, enough) { enough.covers(seen) }
+    }
+
+    invariant seen.covers(token) and replica.applied.covers(seen)
+
     reading = check.run(replica)
     if reading.found is :stored(version) { seen.include(version.stamp.id) }
     readings.push(reading)
@@ -90,7 +116,9 @@ pub fn Transaction.run(
     return Outcome { readings, commit: none, token: seen }
   }
 
+  spec checked = readings
   for at, operation in @operations {
+    invariant readings == checked + readings_for(@operations[..at], replica)
     invariant every key: Text { writes.get(key) == last_write(@operations[..at], key) }
     invariant writes.is_empty() == every done in @operations[..at] { done is :get(_) }
     invariant every enough: Token {
@@ -119,18 +147,37 @@ pub fn Transaction.run(
 
 fn Check.run(self, replica: Replica) -> Reading {
   found = look_up(@key, Map(), replica)
-  is_met = match @expected {
+  passes = match @expected {
     none => true
     some(:text(wanted)) => found is :stored(Version { value: :text(text), .. }) and text == wanted
     some(:absent) => found is :nothing | :stored(Version { value: :deleted, .. })
   }
 
-  Reading { key: @key, found, unmet: if is_met { none } else { @expected } }
+  Reading { key: @key, found, unmet: if passes { none } else { @expected } }
 }
 
 fn look_up(key: Str, writes: Map<Text, Value>, replica: Replica) -> Found {
   if writes.get(key) is some(value) { return :own(value) }
   if replica.records.get(key) is some(version) { :stored(version) } else { :nothing }
+}
+
+// Says that a record with this write, or with none, is as the check expects. Only values count.
+pub spec fn is_met(check: Check, version: Version?) -> Bool {
+  expected = check.expected else return true
+  match (version?.value else :deleted, expected) {
+    (:text(value), :text(wanted)) => value == wanted
+    (:deleted, :absent) => true
+    else => false
+  }
+}
+
+// Says that a reading is what the copy shows of the checked record, and is marked just if it fails.
+pub spec fn answers(reading: Reading, check: Check, replica: Replica) -> Bool {
+  version = replica.records.get(check.key)
+  reading.key == check.key
+    and reading.found
+      == (if version is some(stored) { Found.stored(stored) } else { Found.nothing })
+    and reading.unmet == if is_met(check, version) { none } else { check.expected }
 }
 
 // Returns the last value that these operations write to the record, if they write any.
@@ -142,6 +189,8 @@ pub spec fn last_write(operations: [Operation], key: Str) -> Value? {
 
 // A `get` finds the transaction's own last write before it, or else what the copy shows.
 pub spec fn readings_for(operations: [Operation], replica: Replica) -> [Reading] {
+  claim every reading in result { reading.unmet is none }
+
   last = operations.last() else return []
   earlier = operations[..operations.size - 1]
   :get(key) = last else return readings_for(earlier, replica)
