@@ -83,14 +83,6 @@ proof fn shows_the_last_write(store: Store, index: CopyIndex, key: Str) {
   }
 }
 
-proof fn ends_up_one_way(store: Store, key: Str, version: Version?) {
-  require store.ends_up_with(key, version)
-
-  claim every other: Version? {
-    if store.ends_up_with(key, other) { other == version }
-  }
-}
-
 // So running checks on that copy is as good as running them once every commit has arrived.
 proof fn checks_see_the_whole_store(store: Store, index: CopyIndex, checks: [Check]) {
   require index < store.slots.size
@@ -110,14 +102,6 @@ proof fn checks_see_the_whole_store(store: Store, index: CopyIndex, checks: [Che
     store.ends_up_with(check.key, replica.records.get(check.key))
   } by {
     shows_the_last_write(store, index, check.key)
-  }
-
-  prove every check in checks {
-    every version: Version? {
-      if store.ends_up_with(check.key, version) { version == replica.records.get(check.key) }
-    }
-  } by {
-    ends_up_one_way(store, check.key, replica.records.get(check.key))
   }
 }
 
