@@ -107,14 +107,14 @@ fn read_transaction(edit input: Scanner, session: Str) -> Transaction {
   var checks = List<Check>(), operations = List<Operation>()
   loop {
     start = next_offset(edit input)
-    if read_check(edit input) is some(check) {
+    if read_operation(edit input) is some(operation) {
+      operations.push(operation)
+    } else if read_check(edit input) is some(check) {
       if not operations.is_empty() {
         fail input.error_at(start, "a check has to come before any get, set or delete")
       }
 
       checks.push(check)
-    } else if read_operation(edit input) is some(operation) {
-      operations.push(operation)
     } else {
       or_check = if operations.is_empty() { ", or a check: latest, expect or absent" } else { "" }
       fail input.error("expected get, set or delete{or_check}")
