@@ -31,7 +31,7 @@ with two devices, a commit that's held back and two killed copies:
 
     tmp/main run tmp/db examples/plan-change.txt
 
-The exit code is 0 if the script ran, even if a session was declined. It's 1 if the store can't be
+The exit code is 0 if the script ran, even if a session was declined or refused. It's 1 if the store can't be
 used, refuses a token or needs a time beyond the end of its clock, and 2 for a bad command line or
 script, none of which is then run.
 
@@ -46,6 +46,7 @@ Each line is a step, and `#` begins a comment, unless it's inside a key or a val
 | `ann at west: …` | The same, but tries west first |
 | `ann only west: …` | The same, on west or not at all |
 | `ann at west wait 50ms: …` | Sets how long this transaction waits before it's declined. The default is 1s |
+| `ann: expect plan basic; absent debt; latest bill; set plan gold` | Begins a transaction with checks, as in the next section |
 | `merge phone laptop` | Gives both sessions all that either has seen |
 | `resume tv east:2,west:1` | Adds a token that a transcript printed to a session's |
 | `delay east west 500ms` | Sets how long commits take between two copies, either way. The default is 100ms |
@@ -63,6 +64,48 @@ those ids, and the session then gets none of what it saw there.
 
 Each `cut` and `kill` looks at every commit that's on its way, and each `restart` reads a whole log. So
 a script with tens of thousands of them can take minutes.
+
+## Changing a plan safely
+
+A `get` may show a plan that someone else has just changed, and a plain `set` then undoes their change.
+To prevent that, begin the transaction with *checks*. Each reads the record's *last write*: the one that
+will win once every commit has arrived. They have to come before any `get`, `set` or `delete`.
+
+| Check | It fails unless |
+|-|-|
+| `latest plan` | It never fails |
+| `expect plan basic` | The record has exactly that value |
+| `absent number/555` | The record is deleted or not set |
+
+So read the plan with `latest`, decide, and then write with an `expect` of what you read:
+
+    billing: latest plan
+    billing at west: expect plan basic; set plan basic; set bill 10
+
+If Ann moved to gold in between, the second line prints
+
+       104ms  billing has seen east:1
+       104ms  plan was last written by east:2
+       104ms  west is behind: it lacks east:2
+       104ms  east has caught up with billing, and serves it
+       104ms  plan is "gold", from east:2
+       104ms  plan was expected to be "basic"
+       104ms  billing is refused, and nothing was written
+       104ms  billing's token is now east:2
+
+**If you're refused,** every check was run, but nothing else, and the script goes on. Don't repeat the
+write without its check. The refusal shows what each checked record is now, so decide again from that,
+and expect the new value, as in `billing: expect plan gold; set bill 30`. The exit code is still 0, so
+look for "is refused" in the transcript.
+
+**If you're declined,** nothing was checked. No copy that you may use had both what you've seen and all
+of those last writes. One may be only on a copy that's down or cut off, so restart it, heal the link or
+wait longer, and try the same transaction again.
+
+- Only values are compared, so a plan that went from basic to gold and back is basic.
+- A later write with no check still wins, so everyone who changes a record should check it.
+- The store knows what a copy that's down had because one process runs them all. Finding a last write
+  takes one lookup for each copy, however long the logs are.
 
 ## Files
 
@@ -117,9 +160,14 @@ a write once it has made it, read it, or been given it by a merge or a token.
   session has seen, and what it writes is later than all that it has seen.
   Nothing makes it forget a write, not even a step that fails. "Later" is one order of all commits,
   by their times, which every copy shares.
-- **A transaction does what it was asked.** Each `get` is answered, in order, with the transaction's
-  own last write or else what the copy shows. Its commit has just the last write to each record, has a
-  new id, and is on that copy when the transaction returns.
+- **A transaction does what it was asked.** Unless it's refused, each `get` is answered, in order, with
+  the transaction's own last write or else what the copy shows. Its commit has just the last write to
+  each record, has a new id, and is on that copy when the transaction returns.
+- **A check shows the record's last write in the whole store,** whichever copy serves it, and even if
+  others are down. A transaction is refused just when one of those isn't as expected. If it commits,
+  its writes are later than every write so far to a record that it checked.
+- **A refused transaction writes nothing.** It answers every check and no `get`, and changes no copy.
+  The session has then seen what the checks showed, so it never goes back from that.
 - **No copy shows a commit early, or in part.** A commit depends on all that its session had seen, and
   a copy never has one without those. For each record that one of its commits wrote, a copy shows that
   write or a later one.
@@ -131,8 +179,9 @@ a write once it has made it, read it, or been given it by a merge or a token.
   other session's token changes. Unless the disk has failed, a copy holds back no commit that it could
   apply, and an arrival loses none that it held.
 - **The choice of a copy is right.** A transaction only runs on a copy that's up and has caught up with
-  it. The choice is the preferred copy if that will do, and otherwise the first that will. It's only to
-  wait or decline if none that the session may use will do, and it's to wait just until the deadline.
+  it, which includes the last write to each record that it checks. The choice is the preferred copy if
+  that will do, and otherwise the first that will. It's only to wait or decline if none that the session
+  may use will do, and it's to wait just until the deadline.
 - **A change is logged before it counts.** A commit or a token is written and synced before it's
   applied, and its JSON reads back as it was. Opening a store gives each session all its own commits
   that are in the logs, even if a crash lost its token.
@@ -145,9 +194,10 @@ a write once it has made it, read it, or been given it by a merge or a token.
 - **At the disk.** Nothing proves that a new run finds what the last one logged. So the rules above
   start again from whatever the logs hold, once that has passed the checks below.
 - **At the engine,** which plays the script. It's proved never to run a transaction on a copy that's
-  behind, and to get a store with the copies that the script was read for. That it passes on each step
-  as written, makes the choice again after each arrival, sends every commit, keeps the clock and prints
-  what the store returned is only tested.
+  behind or lacks a checked record's last write, and to get a store with the copies that the script was
+  read for. That it passes on each step as written, asks no more of a copy than that, makes the choice
+  again after each arrival, adds nothing to a token for a wait, sends every commit, keeps the clock and
+  prints what the store returned is only tested.
 - The claims are about calls that return or fail. They don't rule out a panic or an endless loop.
 
 ## What's checked at run time
@@ -164,9 +214,11 @@ commits were made. If a check fails, the run stops. The proofs rely on these che
 - That the whole program keeps the rules in NOTES.md, from one run to the next. Random scripts with
   every kind of step, on 1, 2, 3 and 5 copies and with power cuts between runs, are compared with a
   model that has no tokens. It checks each value that's shown, that the last write in the script wins,
-  which copy serves, and the millisecond at which each commit arrives and each wait ends.
-- Recovery from a kill, a power cut or a failing disk, during a transaction, a merge or a `resume`, and
-  two runs at once.
+  which checks fail, which copy serves, and the millisecond at which each commit arrives and each wait
+  ends.
+- Recovery from a kill, a power cut or a failing disk, during a transaction, a refusal, a merge or a
+  `resume`, and two runs at once, even for the same phone number.
+- That finding a last write doesn't get slower as the logs grow.
 - That a store is mended just when it should be, and that a session then never goes backward. The random
   scripts also run with the ends of logs spoiled in between, and a run that mends is stopped by a kill,
   a power cut or a failing disk at each file operation.
