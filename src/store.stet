@@ -100,7 +100,7 @@ pub unique type Store {
     if succeeds and (old self).holds_nothing_ready() { @holds_nothing_ready() }
   }
 
-pub fn Slot.replica(self) -> read Replica {
+pub spec fn Slot.replica(self) -> Replica {
   match self {
     :up(up) => up.replica
     :down(had) => had
@@ -558,7 +558,11 @@ pub fn Store.last_write(self, key: Str) -> Stamp? {
     }
 
     proof shows_a_real_write(self, index, key)
-    version = slot.replica().records.get(key) else continue
+    version = match slot {
+      :up(up) => up.replica.records.get(key) else continue
+      :down(had) => had.records.get(key) else continue
+    }
+
     if last is some(stamp) and not version.stamp.is_later_than(stamp) { continue }
     last = version.stamp
   }
@@ -618,8 +622,7 @@ pub fn Store.execute(edit self, transaction: Transaction, index: CopyIndex, now:
 
   claim if succeeds and result.is_refused() { result.commit is none }
 
-  // No write to a checked record, wherever it is, was unseen when it committed, or can undo it
-  // later.
+  // No write to a checked record that's still on its way can undo the commit when it arrives.
   claim if succeeds and result.commit is some(commit) {
     every check in transaction.checks {
       every id: CommitId {
