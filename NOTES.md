@@ -1,11 +1,15 @@
 # Notes
 
 ## Open questions
-None.
+- Should a deletion that a `list` leaves out count as a read? The ticket says that listed records do,
+  and that those outside the prefix don't, but not this. It does count, because of rule 2. Otherwise Ann
+  could see that an add-on is gone, and then see it again on a copy that's behind. The price is that a
+  token can gain a commit that no line of the list names.
 
 ## Rules that must always hold
 1. I always see my own committed writes, or later ones.
-2. Once I've seen a value, I'm never shown an earlier one, whichever copy serves me.
+2. Once I've seen a value, I'm never shown an earlier one, whichever copy serves me. That includes a
+   deletion that I saw only because a list left the record out.
 3. No copy shows a transaction before those that it depended on, or shows just part of one.
 4. When I merge two devices' tokens, both keep everything that either had seen.
 5. What I was told is committed, and what I was shown, survives a kill or a power cut.
@@ -21,6 +25,9 @@ None.
     whichever copy serves me. So if my transaction commits, all that it expected was true just then.
 12. A refused transaction writes nothing, and I'm never afterward shown anything older than it showed
     me, even after a kill or a power cut.
+13. A list shows just those records under the prefix to which a `get` in its place would give a value,
+    each once and in order.
+14. Listing changes no record, and a transaction that only lists makes no commit.
 
 ## Other rules
 - One process runs all the copies, each with a file of its own, on a simulated network and clock. So a
@@ -34,6 +41,9 @@ None.
   token and those last writes.
 - A check counts as a read, for the token and for what the commit depends on. Waiting or being declined
   adds nothing to a token, not even the last writes that the transcript named.
+- A `list` reads each record under its prefix as a `get` would, even one that's deleted, for the token
+  and for what the commit depends on. So a record that the transaction has already set or deleted adds
+  nothing, and nor does one outside the prefix.
 - A session begins, having seen nothing, when its name is first used. It can't have a step's name.
 - A token gains the commits whose values the session read, not all that its copy had. So a session
   doesn't wait for commits to records that it never looked at, unless they came earlier from the same
