@@ -44,6 +44,7 @@
 - A `list` reads each record under its prefix as a `get` would, even one that's deleted, for the token
   and for what the commit depends on. So a record that the transaction has already set or deleted adds
   nothing, and nor does one outside the prefix.
+- A count of 1,000 or more has commas, as in `found 1,200 records`.
 - A session begins, having seen nothing, when its name is first used. It can't have a step's name.
 - A token gains the commits whose values the session read, not all that its copy had. So a session
   doesn't wait for commits to records that it never looked at, unless they came earlier from the same

@@ -252,9 +252,16 @@ fn Engine.route(edit self, request: Request) {
 
 fn Engine.report(self, session: Str, before: Token, outcome: Outcome) {
   copies = @store.copies
-  for reading in outcome.readings {
+  for reading in outcome.checked {
     @say(explain.reading(copies, reading))
     if reading.unmet is some(expected) { @say(explain.unmet(reading.key, expected)) }
+  }
+
+  for answer in outcome.answers {
+    match answer {
+      :get(reading) => @say(explain.reading(copies, reading))
+      :list(listing) => for line in explain.listing(copies, listing) { @say(line) }
+    }
   }
 
   if outcome.is_refused() { @say("{session} is refused, and nothing was written") }

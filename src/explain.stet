@@ -7,7 +7,7 @@ import ./replica { Version }
 import ./routing { Decision, Placement, Status }
 import ./script
 import ./token { CommitId, CommitNumber, CopyIndex, Token }
-import ./transaction { Expectation, Reading }
+import ./transaction { Expectation, Listing, Reading }
 
 // Says what's wrong with each copy that was tried before the decision was reached.
 pub fn passed_over(
@@ -58,6 +58,12 @@ pub fn reading(copies: Copies, result: Reading) -> Text {
     :stored(version) => record(copies, result.key, version)
     :own(written) => "{key} is {value(written)}, from this transaction"
   }
+}
+
+pub fn listing(copies: Copies, result: Listing) -> List<Text> {
+  shown = result.shown()
+  count = shown.size.with_noun("record", "records")
+  ["found {count} under {script.spell(result.prefix)}"] + shown.map(one => reading(copies, one))
 }
 
 pub fn unmet(key: Str, expected: Expectation) -> Text {

@@ -780,13 +780,48 @@ test "a check that's late, or has no value, stops the script before it starts" w
     (line, message) = each(
       (
         "get bill; expect plan basic",
-        "column 16: a check has to come before any get, set or delete",
+        "column 16: a check has to come before any get, set, delete or list",
       ),
       ("expect plan", "column 17: expected a value"),
     )
     expect run_command("run db", input: "ann: set plan basic\nann: {line}; set plan gold\n")
       == failure(2, "line 2, {message}")
     expect read_file("db/copy-east.log") == ""
+  })
+}
+
+test "a list shows each record whose key begins with the prefix" with scenarios {
+  with_store(() => {
+    setup = """
+      ann at east: set ann/addon/roaming on; set ann/plan gold
+      ann at east: set ann/addon/music family
+      bob at east: set bob/addon/music solo; set anna/plan basic; set ann here
+      settle
+      """
+    expect_transcript_after(setup, """
+      > ann at west: list ann/addon/
+         104ms  ann has seen east:2
+         104ms  west has caught up with ann, and serves it
+         104ms  found 2 records under ann/addon/
+         104ms  ann/addon/music is "family", from east:2
+         104ms  ann/addon/roaming is "on", from east:1
+      > ann at west: list ann
+         105ms  ann has seen east:2
+         105ms  west has caught up with ann, and serves it
+         105ms  found 5 records under ann
+         105ms  ann is "here", from east:3
+         105ms  ann/addon/music is "family", from east:2
+         105ms  ann/addon/roaming is "on", from east:1
+         105ms  ann/plan is "gold", from east:1
+         105ms  anna/plan is "basic", from east:3
+         105ms  ann's token is now east:3
+      > ann at west: list ann/plan; list cy/
+         106ms  ann has seen east:3
+         106ms  west has caught up with ann, and serves it
+         106ms  found 1 record under ann/plan
+         106ms  ann/plan is "gold", from east:1
+         106ms  found 0 records under cy/
+      """)
   })
 }
 

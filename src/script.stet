@@ -111,13 +111,13 @@ fn read_transaction(edit input: Scanner, session: Str) -> Transaction {
       operations.push(operation)
     } else if read_check(edit input) is some(check) {
       if not operations.is_empty() {
-        fail input.error_at(start, "a check has to come before any get, set or delete")
+        fail input.error_at(start, "a check has to come before any get, set, delete or list")
       }
 
       checks.push(check)
     } else {
       or_check = if operations.is_empty() { ", or a check: latest, expect or absent" } else { "" }
-      fail input.error("expected get, set or delete{or_check}")
+      fail input.error("expected get, set, delete or list{or_check}")
     }
 
     if not input.eat_token(";") { return Transaction { session, checks, operations } }
@@ -140,17 +140,23 @@ fn read_check(edit input: Scanner) -> Check? {
   Check { key, expected: :text(read_text(edit input, "a value")) }
 }
 
-// The same, for a `get`, a `set` or a `delete`.
+// The same, for a `get`, a `set`, a `delete` or a `list`.
 fn read_operation(edit input: Scanner) -> Operation? {
   if input.eat_keyword("get", word_chars) { return :get(read_text(edit input, "a key")) }
   if input.eat_keyword("delete", word_chars) {
     return :write(read_text(edit input, "a key"), :deleted)
   }
 
-  if not input.eat_keyword("set", word_chars) { return none }
+  if input.eat_keyword("set", word_chars) {
+    key = read_text(edit input, "a key")
+    return :write(key, :text(read_text(edit input, "a value")))
+  }
 
-  key = read_text(edit input, "a key")
-  :write(key, :text(read_text(edit input, "a value")))
+  if input.eat_keyword("list", word_chars) {
+    :list(read_text(edit input, "a prefix"))
+  } else {
+    none
+  }
 }
 
 // Reads a plain word, or a string in quotes with JSON's escapes.

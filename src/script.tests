@@ -44,11 +44,11 @@ test "a transaction may begin with checks, or have nothing else" {
     == Transaction { session: "latest", checks: [Check { key: "latest" }], operations: [] }
 }
 
-test "a check after a get, a set or a delete is a mistake" {
-  operation = each("get bill", "set a 10", "delete a")
+test "a check after a get, a set, a delete or a list is a mistake" {
+  operation = each("get bill", "set a 10", "delete a", "list a/b")
   check = each("latest plan", "expect plan basic", "absent plan")
   expect mistake_in("ann: latest a; {operation}; {check}")
-    == "1:26 a check has to come before any get, set or delete"
+    == "1:26 a check has to come before any get, set, delete or list"
 }
 
 test "other steps begin with a keyword" {
@@ -91,14 +91,22 @@ test "any key and value can be checked" (key: Text, value: Text) {
     == [Check { key, expected: :text(value) }, Check { key, expected: :absent }]
 }
 
+test "a list needs one prefix, which is spelled as a key is" (prefix: Text) {
+  expect request_of("list: list {spell(prefix)}; list {json.quote(prefix)}; get list").transaction
+    == Transaction { session: "list", operations: [:list(prefix), :list(prefix), :get("list")] }
+  expect mistake_in("ann: list{each("", "; get plan")}") == "1:10 expected a prefix"
+  expect mistake_in("ann: list a b") == "1:13 expected the end of the line"
+  expect mistake_in("ann: list é") == "1:11 a prefix with this character needs quotes"
+}
+
 test "a mistake is reported with its place" {
   expect mistake_in("\nann at south: get plan") == "2:8 expected one of the copies: east, west"
   expect mistake_in("ann get plan") == "1:5 expected a colon, as in ann at east: get plan"
   expect mistake_in("Ann: get a")
     == "1:1 expected a session's name, made of a to z, digits, - and _"
-  expect mistake_in("ann: get plan;") == "1:15 expected get, set or delete"
+  expect mistake_in("ann: get plan;") == "1:15 expected get, set, delete or list"
   expect mistake_in("ann: expects plan gold")
-    == "1:6 expected get, set or delete, or a check: latest, expect or absent"
+    == "1:6 expected get, set, delete or list, or a check: latest, expect or absent"
   expect mistake_in("ann: expect plan; set plan gold") == "1:17 expected a value"
   expect mistake_in("ann: absent plan gold") == "1:18 expected the end of the line"
   expect mistake_in("ann: latest") == "1:12 expected a key"

@@ -606,8 +606,8 @@ pub fn Store.execute(edit self, transaction: Transaction, index: CopyIndex, now:
   // A check shows the record's last write in the whole store. The transaction is refused just if
   // one of those isn't as expected, and then it writes nothing.
   claim if succeeds {
-    result.readings.size >= transaction.checks.size and every at, check in transaction.checks {
-      reading = result.readings[at]
+    result.checked.size == transaction.checks.size and every at, check in transaction.checks {
+      reading = result.checked[at]
       reading.key == check.key and match reading.found {
         :nothing => (old self).ends_up_with(check.key, none)
         :stored(version) => (old self).ends_up_with(check.key, version)
@@ -636,7 +636,7 @@ pub fn Store.execute(edit self, transaction: Transaction, index: CopyIndex, now:
   // The session is never shown anything older than a write that it has seen, and what it writes
   // comes after them all.
   claim if succeeds {
-    every reading in result.readings {
+    every reading in result.readings() {
       every stamp: Stamp {
         if (old self).has_seen(transaction.session, reading.key, stamp) {
           is_as_new_as(reading.found, stamp)
@@ -657,7 +657,7 @@ pub fn Store.execute(edit self, transaction: Transaction, index: CopyIndex, now:
 
   // From now on, it has seen what it read and what it wrote.
   claim if succeeds {
-    every reading in result.readings {
+    every reading in result.readings() {
       if reading.found is :stored(version) {
         @has_seen(transaction.session, reading.key, version.stamp)
       }

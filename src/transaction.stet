@@ -4,7 +4,7 @@ import ./commit { Commit, Stamp, Time, Value }
 import ./replica { Replica, Version }
 import ./token { CopyIndex, Token }
 
-pub type Operation = get(key: Text) | write(key: Text, value: Value)
+pub type Operation = get(key: Text) | list(prefix: Text) | write(key: Text, value: Value)
 
 // What a check may ask of a record. One that's deleted or not set is `absent`.
 pub type Expectation = text(Text) | absent
@@ -21,10 +21,23 @@ pub type Found = nothing | stored(Version) | own(Value)
 // `unmet` is what was expected instead, if this is a check that failed.
 pub data Reading { key: Text, found: Found, unmet: Expectation? = none }
 
-// The checks' readings come first. `commit` is none if the transaction only reads, or is refused.
-pub data Outcome { readings: List<Reading>, commit: Commit?, token: Token }
+// What a `list` read, in order of key. That includes the deleted records, since a session that's
+// told that one is gone mustn't be shown it again by a copy that's behind.
+pub data Listing { prefix: Text, readings: List<Reading> }
 
-pub fn Outcome.is_refused(self) -> Bool { @readings.any(reading => reading.unmet is not none) }
+pub type Answer = get(Reading) | list(Listing)
+
+// `commit` is none if the transaction only reads, or is refused.
+pub data Outcome { checked: List<Reading>, answers: List<Answer>, commit: Commit?, token: Token }
+
+pub fn Outcome.is_refused(self) -> Bool { @checked.any(reading => reading.unmet is not none) }
+
+// Returns the records that the session is shown.
+pub fn Listing.shown(self) -> List<Reading> {
+  @readings.filter(reading => {
+    reading.found is :stored(Version { value: :text(_), .. }) | :own(:text(_))
+  })
+}
 
 // Returns each checked record once, in order of first mention.
 pub fn Transaction.checked_keys(self) -> List<Text> {
@@ -44,21 +57,17 @@ pub fn Transaction.run(
   // Every check is answered, in order, and the transaction is refused just if one fails.
   spec passes = every check in @checks { is_met(check, replica.records.get(check.key)) }
 
-  claim result.readings.size >= @checks.size
-    and every at, check in @checks { answers(result.readings[at], check, replica) }
+  claim result.checked.size == @checks.size
+    and every at, check in @checks { answers_check(result.checked[at], check, replica) }
   claim result.is_refused() == not passes
-  claim if not passes {
-    result.readings.size == @checks.size and result.commit is none
-  }
+  claim if not passes { result.answers.is_empty() and result.commit is none }
 
-  // Otherwise each `get` is answered, in order, and the commit has just the last write to each
-  // record.
-  claim if passes {
-    result.readings[@checks.size..] == readings_for(@operations, replica)
-  }
+  // Otherwise each `get` and `list` is answered, in order, and the commit has just the last write
+  // to each record.
+  claim if passes { answers_all(result.answers, @operations, replica) }
 
   claim if passes {
-    (result.commit is none) == every operation in @operations { operation is :get(_) }
+    (result.commit is none) == every operation in @operations { operation is :get(_) | :list(_) }
   }
 
   claim if result.commit is some(commit) {
@@ -71,16 +80,16 @@ pub fn Transaction.run(
 
   // The token keeps all that it had, and gains all that was read and written.
   claim result.token.covers(token)
-  claim tracks_all(result.readings, replica, result.token)
+  claim tracks_all(result.readings(), replica, result.token)
   claim if result.commit is some(commit) { result.token.has(commit.stamp.id) }
 
   // The commit depends on all that the session had seen, here and before.
   claim if result.commit is some(commit) { commit.needs.covers(token) }
-  claim if result.commit is some(commit) { tracks_all(result.readings, replica, commit.needs) }
+  claim if result.commit is some(commit) { tracks_all(result.readings(), replica, commit.needs) }
 
   // Neither gains anything else, which would make the session or the commit wait for no reason.
   claim every enough: Token {
-    if enough.covers(token) and tracks_all(result.readings, replica, enough) {
+    if enough.covers(token) and tracks_all(result.readings(), replica, enough) {
       if result.commit is some(commit) {
         enough.covers(commit.needs)
           and if enough.has(commit.stamp.id) { enough.covers(result.token) }
@@ -96,33 +105,35 @@ pub fn Transaction.run(
     every _, earlier in replica.commits { commit.stamp.is_later_than(earlier.stamp) }
   }
 
-  var seen = copy token, readings = List<Reading>(), writes = Map<Text, Value>()
+  var seen = copy token, checked = List<Reading>()
   for at, check in @checks {
-    invariant readings.size == at
-      and every done, earlier in @checks[..at] { answers(readings[done], earlier, replica) }
-    invariant tracks_all(readings, replica, seen)
+    invariant checked.size == at
+      and every done, earlier in @checks[..at] { answers_check(checked[done], earlier, replica) }
+    invariant tracks_all(checked, replica, seen)
     invariant every enough: Token {
-      if enough.covers(token) and tracks_all(readings, replica, enough) { enough.covers(seen) }
+      if enough.covers(token) and tracks_all(checked, replica, enough) { enough.covers(seen) }
     }
 
     invariant seen.covers(token) and replica.applied.covers(seen)
 
     reading = check.run(replica)
     if reading.found is :stored(version) { seen.include(version.stamp.id) }
-    readings.push(reading)
+    checked.push(reading)
   }
 
-  if readings.any(reading => reading.unmet is not none) {
-    return Outcome { readings, commit: none, token: seen }
+  if checked.any(reading => reading.unmet is not none) {
+    return Outcome { checked, answers: [], commit: none, token: seen }
   }
 
-  spec checked = readings
+  var answers = List<Answer>(), writes = Map<Text, Value>()
   for at, operation in @operations {
-    invariant readings == checked + readings_for(@operations[..at], replica)
+    invariant answers_all(answers, @operations[..at], replica)
     invariant every key: Text { writes.get(key) == last_write(@operations[..at], key) }
-    invariant writes.is_empty() == every done in @operations[..at] { done is :get(_) }
+    invariant writes.is_empty() == every done in @operations[..at] { done is :get(_) | :list(_) }
     invariant every enough: Token {
-      if enough.covers(token) and tracks_all(readings, replica, enough) { enough.covers(seen) }
+      if enough.covers(token) and tracks_all(checked + readings_in(answers), replica, enough) {
+        enough.covers(seen)
+      }
     }
 
     invariant seen.covers(token) and replica.applied.covers(seen)
@@ -132,17 +143,27 @@ pub fn Transaction.run(
       :get(key) => {
         found = look_up(key, writes, replica)
         if found is :stored(version) { seen.include(version.stamp.id) }
-        readings.push(Reading { key, found })
+        answers.push(:get(Reading { key, found }))
+      }
+      :list(prefix) => {
+        listing = list(prefix, writes, replica)
+        for reading in listing.readings {
+          if reading.found is :stored(version) { seen.include(version.stamp.id) }
+        }
+
+        answers.push(:list(listing))
       }
     }
   }
 
-  if writes.is_empty() { return Outcome { readings, commit: none, token: seen } }
+  if writes.is_empty() {
+    return Outcome { checked, answers, commit: none, token: seen }
+  }
 
   stamp = Stamp { id: replica.next_id(origin), time: max(now, replica.latest_time + 1) }
   commit = Commit { stamp, session: @session, needs: seen, writes }
   seen.include(stamp.id)
-  Outcome { readings, commit, token: seen }
+  Outcome { checked, answers, commit, token: seen }
 }
 
 fn Check.run(self, replica: Replica) -> Reading {
@@ -161,6 +182,24 @@ fn look_up(key: Str, writes: Map<Text, Value>, replica: Replica) -> Found {
   if replica.records.get(key) is some(version) { :stored(version) } else { :nothing }
 }
 
+// This looks at every key. Keeping them in order would slow each write, and opening a store.
+fn list(prefix: Str, writes: Map<Text, Value>, replica: Replica) -> Listing {
+  var keys = List<Text>()
+  for key, _ in replica.records {
+    if key.starts_with(prefix) { keys.push(key) }
+  }
+
+  for key, _ in writes {
+    if key.starts_with(prefix) and not replica.records.has(key) { keys.push(key) }
+  }
+
+  keys.sort()
+  Listing {
+    prefix,
+    readings: keys.map(key => Reading { key, found: look_up(key, writes, replica) }),
+  }
+}
+
 // Says that a record with this write, or with none, is as the check expects. Only values count.
 pub spec fn is_met(check: Check, version: Version?) -> Bool {
   expected = check.expected else return true
@@ -172,7 +211,7 @@ pub spec fn is_met(check: Check, version: Version?) -> Bool {
 }
 
 // Says that a reading is what the copy shows of the checked record, and is marked just if it fails.
-pub spec fn answers(reading: Reading, check: Check, replica: Replica) -> Bool {
+pub spec fn answers_check(reading: Reading, check: Check, replica: Replica) -> Bool {
   version = replica.records.get(check.key)
   reading.key == check.key
     and reading.found
@@ -188,19 +227,59 @@ pub spec fn last_write(operations: [Operation], key: Str) -> Value? {
 }
 
 // A `get` finds the transaction's own last write before it, or else what the copy shows.
-pub spec fn readings_for(operations: [Operation], replica: Replica) -> [Reading] {
-  claim every reading in result { reading.unmet is none }
-
-  last = operations.last() else return []
-  earlier = operations[..operations.size - 1]
-  :get(key) = last else return readings_for(earlier, replica)
+pub spec fn reading_for(key: Text, earlier: [Operation], replica: Replica) -> Reading {
   found: Found = match (last_write(earlier, key), replica.records.get(key)) {
     (some(value), _) => :own(value)
     (none, some(version)) => :stored(version)
     (none, none) => :nothing
   }
 
-  readings_for(earlier, replica) + [Reading { key, found }]
+  Reading { key, found }
+}
+
+// Says that a `list` read each record under its prefix that a `get` in its place would find, even a
+// deleted one, once and in order.
+pub spec fn is_right(listing: Listing, earlier: [Operation], replica: Replica) -> Bool {
+  readings = listing.readings
+  (every at in 1..readings.size { readings[at - 1].key < readings[at].key })
+    and (every reading in readings {
+      reading.key.starts_with(listing.prefix)
+        and reading == reading_for(reading.key, earlier, replica)
+        and reading.found is not :nothing
+    })
+    and every key: Text {
+      if key.starts_with(listing.prefix)
+          and reading_for(key, earlier, replica).found is not :nothing {
+        any reading in readings { reading.key == key }
+      }
+    }
+}
+
+// Says that there's one answer for each `get` and `list`, in order, and that it's the right one.
+pub spec fn answers_all(answers: [Answer], operations: [Operation], replica: Replica) -> Bool {
+  operation = operations.last() else return answers.size == 0
+  earlier = operations[..operations.size - 1]
+  if operation is :write(_, _) { return answers_all(answers, earlier, replica) }
+
+  answer = answers.last() else return false
+  answers_all(answers[..answers.size - 1], earlier, replica) and match (operation, answer) {
+    (:get(key), :get(reading)) => reading == reading_for(key, earlier, replica)
+    (:list(prefix), :list(listing)) =>
+      listing.prefix == prefix and is_right(listing, earlier, replica)
+    else => false
+  }
+}
+
+// Returns all that was read, by checks, gets and lists.
+pub spec fn Outcome.readings(self) -> [Reading] { @checked + readings_in(@answers) }
+
+pub spec fn readings_in(answers: [Answer]) -> [Reading] {
+  last = answers.last() else return []
+  earlier = readings_in(answers[..answers.size - 1])
+  match last {
+    :get(reading) => earlier + [reading]
+    :list(listing) => earlier + listing.readings
+  }
 }
 
 pub spec fn tracks_all(readings: [Reading], replica: Replica, token: Token) -> Bool {

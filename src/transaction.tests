@@ -17,7 +17,10 @@ test "a transaction reads its own writes, and commits the last for each record" 
     [:get("plan"), :write("plan", :text("basic")), :get("plan"), :write("plan", :text("gold"))],
     1,
   )
-  expect outcome.readings.map(reading => reading.found) == [:nothing, :own(:text("basic"))]
+  expect outcome.answers == [
+    :get(Reading { key: "plan", found: :nothing }),
+    :get(Reading { key: "plan", found: :own(:text("basic")) }),
+  ]
   expect outcome.commit?.writes == Map.of_pairs([("plan", Value.text("gold"))])
   expect outcome.token.has(first_commit)
 }
@@ -44,4 +47,31 @@ test "a write replaces one from the far future" {
   _ = run_new_session(edit replica, [:write("plan", :text("basic"))], 1 << 50)
   _ = run_new_session(edit replica, [:write("plan", :text("gold"))], 1)
   expect replica.records["plan"].value == :text("gold")
+}
+
+fn keys_shown(outcome: Outcome) -> List<Text> {
+  [:list(listing)] = outcome.answers else panic("the transaction has one list")
+  listing.shown().map(reading => Text(reading.key))
+}
+
+test "a list has each key that begins with the prefix once, in order of bytes" {
+  var replica = Replica.new()
+  stored: List<Text> = ["a😀", "b", "a\u{ffff}", "a", "", "A", "a\u{0}"]
+  _ = run_new_session(edit replica, stored.map(key => Operation.write(key, :text("on"))), 1)
+  outcome = run_new_session(
+    edit replica,
+    [:write("a", :text("off")), :write("ab", :text("")), :write("ac", :deleted), :list("a")],
+    2,
+  )
+  expect keys_shown(outcome) == ["a", "a\u{0}", "ab", "a\u{ffff}", "a😀"]
+}
+
+test "a list reads a deletion under its prefix without showing it, and nothing outside" {
+  var replica = Replica.new()
+  _ = run_new_session(edit replica, [:write("ann/tv", :deleted)], 1)
+  _ = run_new_session(edit replica, [:write("bob/tv", each(Value.text("on"), Value.deleted))], 2)
+
+  outcome = run_new_session(edit replica, [:list("ann/")], 3)
+  expect keys_shown(outcome).is_empty() and outcome.commit is none
+  expect outcome.token.beyond(Token.empty()) == [first_commit]
 }
