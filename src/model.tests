@@ -4,7 +4,8 @@ import random
 import ./model_links { Links }
 
 const session_names: List<Text> = ["phone", "watch", "billing"]
-const keys: List<Text> = ["bill", "plan", "roaming"]
+const keys: List<Text> = ["bill", "plan", "plan/roaming"]  // These are in order.
+const prefixes: List<Text> = [`""`, "b", "plan", "plan/", "roaming"]
 
 // `writes` has each value as a transcript spells it.
 data Made { id: Text, origin: Text, time: Int, causes: Set<Text>, writes: Map<Text, Text> }
@@ -269,7 +270,7 @@ fn Model.observe(edit self, event: Str) {
       expect @best_copy(running) is none and @now == running.deadline
       @step_end = @now
     }
-    [_, "is", "refused", ..] => expect @expected_readings.pop_front() == event
+    [_, "is", "refused", ..] | ["found", ..] => expect @expected_readings.pop_front() == event
     [key, "is" | "was" | "has", ..] if keys.any(known => known == key) => {
       expect @expected_readings.pop_front() == event
     }
@@ -337,36 +338,54 @@ fn Model.serve(edit self, name: Str) {
   }
 
   for index, operation in running.operations {
-    key = operation.strip_prefix("get ") else continue
-    shown = @latest(key, @applied[name])
-
-    // The old plan is never shown.
-    if @latest(key, @seen[running.session]) is some(known) {
-      expect shown is some(order) and order >= known
+    own = writes_of(running.operations[..index])
+    if operation.strip_prefix("get ") is some(key) {
+      @expected_readings.push_back(@get(running.session, name, key, own))
     }
 
-    if writes_of(running.operations[..index]).get(key) is some(own) {
-      @expected_readings.push_back("{key} is {own}, from this transaction")
-    } else {
-      @read(running.session, key, shown)
-    }
+    if operation.strip_prefix("list ") is some(prefix) { @list(running.session, name, prefix, own) }
   }
 
   // One that writes isn't finished until it commits.
   if not writes_of(running.operations).is_empty() { @running = Running { ..running, server: name } }
 }
 
-fn Model.read(edit self, session: Str, key: Str, shown: Size?) {
-  order = shown else return @expected_readings.push_back("{key} is not set")
-  @expected_readings.push_back(@reading(key, order))
+// Returns the line that a `get` prints. `own` is what its transaction has written so far.
+fn Model.get(edit self, session: Str, server: Str, key: Str, own: Map<Text, Text>) -> Text {
+  shown = @latest(key, @applied[server])
+
+  // The old plan is never shown.
+  if @latest(key, @seen[session]) is some(known) { expect shown is some(order) and order >= known }
+
+  if own.get(key) is some(value) { return "{key} is {value}, from this transaction" }
+  @read(session, key, shown)
+}
+
+// The session has seen that a record is deleted, though no line says so.
+fn Model.list(edit self, session: Str, server: Str, prefix: Str, own: Map<Text, Text>) {
+  var lines = List<Text>()
+  for key in keys {
+    if not key.starts_with(prefix.trim_chars("\"")) { continue }
+    line = @get(session, server, key, own)
+    if line.starts_with("{key} is \"") { lines.push(line) }
+  }
+
+  noun = if lines.size == 1 { "record" } else { "records" }
+  @expected_readings.push_back("found {lines.size} {noun} under {prefix}")
+  for line in lines { @expected_readings.push_back(line) }
+}
+
+fn Model.read(edit self, session: Str, key: Str, shown: Size?) -> Text {
+  order = shown else return "{key} is not set"
   @seen[session].add(@made[order].id)
   @seen[session].add_all(@made[order].causes)
+  @reading(key, order)
 }
 
 // Returns whether a check passes. It makes no difference which copy serves it.
 fn Model.check(edit self, session: Str, key: Str, operation: Str) -> Bool {
   last = @last_write(key)
-  @read(session, key, last)
+  @expected_readings.push_back(@read(session, key, last))
 
   actual: Text = if last is some(order) and @made[order].writes[key] != "deleted" {
     @made[order].writes[key]
@@ -460,9 +479,10 @@ fn random_transaction(
   while rng.below(3) == 0 { operations.push(random_check(edit rng, values)) }
   for _ in 0..if operations.is_empty() { 1 + rng.below(3) } else { rng.below(4) } {
     key = pick(edit rng, keys)
-    operations.push(match rng.below(6) {
+    operations.push(match rng.below(7) {
       0 => "delete {key}"
       1 | 2 => "set {key} {rng.below(1000)}"
+      3 => "list {pick(edit rng, prefixes)}"
       else => "get {key}"
     })
   }
