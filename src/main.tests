@@ -1544,6 +1544,26 @@ test "whatever fails as a number is claimed, it's never given to two people" wit
   })
 }
 
+test "whatever fails, a record that a list showed to be gone stays gone" with scenarios {
+  with_store(() => {
+    _ = play(unseen_removal)
+    told = simulate(() => run_command("run db", input: "ann at east: list ann/")).stdout
+
+    if each(true, false) { power_loss() }
+    shown = play("ann at west: list ann/")
+    if told.contains("found") { expect shown.contains("found 0 records") }
+  })
+}
+
+test "listing changes no copy's log" with scenarios {
+  with_store(() => {
+    _ = play("{unseen_removal}; set ann/plan gold\nsettle")
+    before = logs_on_disk()
+    expect play(`ann at west: list ""; list bob/`).contains("found 1 record")
+    expect logs_on_disk().all((path, log) => path == "db/sessions.log" or log == before[path])
+  })
+}
+
 test "whatever fails, init makes a whole store or none" with scenarios {
   with_store(() => {
     write_file("look", "show")

@@ -49,3 +49,11 @@ grep -qF 'committed as north:1, which depends on east:4001,west:1' out
   seq -f 'bob: absent offer; expect plan basic; set bill %g' 100000
 } | timeout 60 "$PROGRAM" run db > out
 [ "$(grep -c 'bob is refused' out)" = 100000 ]
+
+# A list shows all of those records in order, and 1,000 lists each find a few among them.
+echo 'cy only east: delete key1; list key' | "$PROGRAM" run db > out
+grep -qF 'found 99,999 records under key' out
+seq -f 'key%g' 2 100000 | LC_ALL=C sort > expected
+sed -n 's/.*ms  \(key[0-9]*\) is "value", from west:1$/\1/p' out | cmp - expected
+seq -f 'cy: list key%g' 2000 2999 | timeout 60 "$PROGRAM" run db > out
+[ "$(grep -c 'found 11 records' out)" = 1000 ]
