@@ -147,10 +147,7 @@ pub fn Transaction.run(
       }
       :list(prefix) => {
         listing = list(prefix, writes, replica)
-        for reading in listing.readings {
-          if reading.found is :stored(version) { seen.include(version.stamp.id) }
-        }
-
+        listing.add_to(edit seen)
         answers.push(:list(listing))
       }
     }
@@ -182,21 +179,79 @@ fn look_up(key: Str, writes: Map<Text, Value>, replica: Replica) -> Found {
   if replica.records.get(key) is some(version) { :stored(version) } else { :nothing }
 }
 
-// This looks at every key. Keeping them in order would slow each write, and opening a store.
 fn list(prefix: Str, writes: Map<Text, Value>, replica: Replica) -> Listing {
+  claim result.prefix == prefix and is_in_order(result.readings)
+  claim every reading in result.readings {
+    reading.key.starts_with(prefix)
+      and reading == Reading { key: reading.key, found: look_up(reading.key, writes, replica) }
+      and reading.found is not :nothing
+  }
+
+  claim every key: Text {
+    if key.starts_with(prefix) and (writes.has(key) or replica.records.has(key)) {
+      has_key(result.readings, key)
+    }
+  }
+
+  keys = keys_under(prefix, writes, replica)
+  readings = keys.map(key => Reading { key, found: look_up(key, writes, replica) })
+  prove every at, key in keys { readings[at].key == key }
+  Listing { prefix, readings }
+}
+
+// This looks at every key. Keeping them in order would slow each write, and opening a store.
+fn keys_under(prefix: Str, writes: Map<Text, Value>, replica: Replica) -> List<Text> {
+  claim every later in 0..result.size {
+    every at in 0..later { result[at] < result[later] }
+  }
+
+  claim every key: Text {
+    result.has(key) == (key.starts_with(prefix) and (writes.has(key) or replica.records.has(key)))
+  }
+
   var keys = List<Text>()
   for key, _ in replica.records {
+    invariant keys.all_distinct(one => one)
+    invariant every other: Text {
+      keys.has(other)
+        == (other.starts_with(prefix) and replica.records.has(other) and not _rest.has(other))
+    }
+
     if key.starts_with(prefix) { keys.push(key) }
   }
 
   for key, _ in writes {
+    invariant keys.all_distinct(one => one)
+    invariant every other: Text {
+      keys.has(other)
+        == (other.starts_with(prefix)
+          and (replica.records.has(other) or (writes.has(other) and not _rest.has(other))))
+    }
+
     if key.starts_with(prefix) and not replica.records.has(key) { keys.push(key) }
   }
 
+  spec unsorted = keys
   keys.sort()
-  Listing {
-    prefix,
-    readings: keys.map(key => Reading { key, found: look_up(key, writes, replica) }),
+  proof permutation_distinct(unsorted, keys, one => one)
+  keys
+}
+
+// Gives the token each commit that the list read from, and nothing else.
+fn Listing.add_to(self, edit token: Token) {
+  claim token.covers(old token) and has_all_read(token, @readings)
+  claim every enough: Token {
+    if enough.covers(old token) and has_all_read(enough, @readings) { enough.covers(token) }
+  }
+
+  for reading in @readings {
+    if reading.found is :stored(version) { token.include(version.stamp.id) }
+  }
+}
+
+spec fn has_all_read(token: Token, readings: [Reading]) -> Bool {
+  every reading in readings {
+    if reading.found is :stored(version) { token.has(version.stamp.id) }
   }
 }
 
@@ -241,7 +296,7 @@ pub spec fn reading_for(key: Text, earlier: [Operation], replica: Replica) -> Re
 // deleted one, once and in order.
 pub spec fn is_right(listing: Listing, earlier: [Operation], replica: Replica) -> Bool {
   readings = listing.readings
-  (every at in 1..readings.size { readings[at - 1].key < readings[at].key })
+  is_in_order(readings)
     and (every reading in readings {
       reading.key.starts_with(listing.prefix)
         and reading == reading_for(reading.key, earlier, replica)
@@ -250,9 +305,41 @@ pub spec fn is_right(listing: Listing, earlier: [Operation], replica: Replica) -
     and every key: Text {
       if key.starts_with(listing.prefix)
           and reading_for(key, earlier, replica).found is not :nothing {
-        any reading in readings { reading.key == key }
+        has_key(readings, key)
       }
     }
+}
+
+// Says that the keys go up, byte by byte, so none is there twice.
+pub spec fn is_in_order(readings: [Reading]) -> Bool {
+  every later in 0..readings.size {
+    every at in 0..later { readings[at].key < readings[later].key }
+  }
+}
+
+pub spec fn has_key(readings: [Reading], key: Text) -> Bool {
+  any reading in readings { reading.key == key }
+}
+
+spec fn has_value(reading: Reading) -> Bool {
+  match reading.found {
+    :nothing => false
+    :stored(version) => version.value != :deleted
+    :own(value) => value != :deleted
+  }
+}
+
+// A list shows just those records under its prefix to which a `get` in its place would give a
+// value, each once and in order.
+pub proof fn list_shows_what_gets_would(listing: Listing, earlier: [Operation], replica: Replica) {
+  require is_right(listing, earlier, replica)
+
+  claim is_in_order(listing.shown())
+  claim every reading in listing.shown() { reading == reading_for(reading.key, earlier, replica) }
+  claim every key: Text {
+    has_key(listing.shown(), key)
+      == (key.starts_with(listing.prefix) and has_value(reading_for(key, earlier, replica)))
+  }
 }
 
 // Says that there's one answer for each `get` and `list`, in order, and that it's the right one.
