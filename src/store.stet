@@ -24,7 +24,7 @@ import ./replica { Replica, Version, agree, copies_converge }
 import ./routing { Status }
 import ./sessions { Sessions, Tokens, gains_only }
 import ./token { CommitId, CopyIndex, Token, covers_if_it_has_each }
-import ./transaction { Check, Found, Outcome, Transaction, is_met }
+import ./transaction { Check, Found, Outcome, Transaction, has_key, is_met }
 
 // A copy's place in the store. What a killed copy had is kept to check its log against, and because
 // it may have a record's last write. No session is served from it.
@@ -650,6 +650,21 @@ pub fn Store.execute(edit self, transaction: Transaction, index: CopyIndex, now:
       every stamp: Stamp {
         if (old self).has_seen(transaction.session, key, stamp) {
           commit.stamp.is_later_than(stamp)
+        }
+      }
+    }
+  }
+
+  // A list can't get around that by passing over a record that the session has seen.
+  claim if succeeds {
+    every answer in result.answers {
+      every key: Text {
+        every stamp: Stamp {
+          if answer is :list(listing)
+              and key.starts_with(listing.prefix)
+              and (old self).has_seen(transaction.session, key, stamp) {
+            has_key(listing.readings, key)
+          }
         }
       }
     }

@@ -344,6 +344,10 @@ pub proof fn list_shows_what_gets_would(listing: Listing, earlier: [Operation], 
 
 // Says that there's one answer for each `get` and `list`, in order, and that it's the right one.
 pub spec fn answers_all(answers: [Answer], operations: [Operation], replica: Replica) -> Bool {
+  claim if result {
+    every answer in answers { misses_nothing(answer, replica) }
+  }
+
   operation = operations.last() else return answers.size == 0
   earlier = operations[..operations.size - 1]
   if operation is :write(_, _) { return answers_all(answers, earlier, replica) }
@@ -357,10 +361,25 @@ pub spec fn answers_all(answers: [Answer], operations: [Operation], replica: Rep
   }
 }
 
-// Returns all that was read, by checks, gets and lists.
+spec fn misses_nothing(answer: Answer, replica: Replica) -> Bool {
+  :list(listing) = answer else return true
+  every key, _ in replica.records {
+    if key.starts_with(listing.prefix) { has_key(listing.readings, key) }
+  }
+}
+
+// Returns all that was read, by checks, gets and lists. That includes the deletions that a list
+// doesn't show.
 pub spec fn Outcome.readings(self) -> [Reading] { @checked + readings_in(@answers) }
 
 pub spec fn readings_in(answers: [Answer]) -> [Reading] {
+  claim every answer in answers {
+    match answer {
+      :get(reading) => result.has(reading)
+      :list(listing) => every reading in listing.readings { result.has(reading) }
+    }
+  }
+
   last = answers.last() else return []
   earlier = readings_in(answers[..answers.size - 1])
   match last {
