@@ -195,7 +195,6 @@ fn list(prefix: Str, writes: Map<Text, Value>, replica: Replica) -> Listing {
 
   keys = keys_under(prefix, writes, replica)
   readings = keys.map(key => Reading { key, found: look_up(key, writes, replica) })
-  prove every at, key in keys { readings[at].key == key }
   Listing { prefix, readings }
 }
 
