@@ -47,6 +47,7 @@ Each line is a step, and `#` begins a comment, unless it's inside a key or a val
 | `ann only west: …` | The same, on west or not at all |
 | `ann at west wait 50ms: …` | Sets how long this transaction waits before it's declined. The default is 1s |
 | `ann: expect plan basic; absent debt; latest bill; set plan gold` | Begins a transaction with checks, as in the next section |
+| `ann: list ann/addon/` | Reads each record whose key begins with that prefix, as in "Listing records" |
 | `merge phone laptop` | Gives both sessions all that either has seen |
 | `resume tv east:2,west:1` | Adds a token that a transcript printed to a session's |
 | `delay east west 500ms` | Sets how long commits take between two copies, either way. The default is 100ms |
@@ -69,7 +70,7 @@ a script with tens of thousands of them can take minutes.
 
 A `get` may show a plan that someone else has just changed, and a plain `set` then undoes their change.
 To prevent that, begin the transaction with *checks*. Each reads the record's *last write*: the one that
-will win once every commit has arrived. They have to come before any `get`, `set` or `delete`.
+will win once every commit has arrived. They have to come before any other operation.
 
 | Check | It fails unless |
 |-|-|
@@ -106,6 +107,32 @@ wait longer, and try the same transaction again.
 - A later write with no check still wins, so everyone who changes a record should check it.
 - The store knows what a copy that's down had because one process runs them all. Finding a last write
   takes one lookup for each copy, however long the logs are.
+
+## Listing records
+
+`list PREFIX` can go wherever a `get` can. It finds each record that has a value and whose key begins
+with the prefix, byte for byte, and prints them in the order that `show` uses:
+
+    > ann at west: list ann/addon/
+       104ms  ann has seen east:2
+       104ms  west has caught up with ann, and serves it
+       104ms  found 2 records under ann/addon/
+       104ms  ann/addon/music is "family", from east:2
+       104ms  ann/addon/roaming is "on", from east:1
+
+- The prefix is spelled as a key is, and `list ""` matches every key. `list ann` finds `ann` and
+  `anna/plan` too, so end a customer's prefix with `/`.
+- The transaction's own earlier sets and deletes count.
+- Each record under the prefix counts as a read, for the token and for what the commit depends on. So
+  does one that's deleted, though it isn't shown or counted. That's why an add-on that Ann has seen is
+  gone doesn't come back on the next page.
+- A list isn't a check. Like a `get`, it may miss a change by someone else that's still on its way.
+
+**What it costs.** There's no index, so each list looks at every key on its copy, including those of
+deleted records, and at each that its transaction has written. Then it sorts the ones that match. So it
+gets slower as the store grows, however few it finds, which a `get` doesn't. On one machine, finding
+four records took 0.5 ms among 100,000, and 12 ms among a million. Listing the whole million took 1.2 s
+and another 290 MB.
 
 ## Files
 
@@ -154,19 +181,23 @@ had it. That looks like a write that a crash cut off.
 
 These hold within a run, for any number of copies and any order of transactions, arrivals, merges,
 kills and restarts. Most are claims on `Store` and its methods, in src/store.stet. A session has *seen*
-a write once it has made it, read it, or been given it by a merge or a token.
+a write once it has made it, read it, or been given it by a merge or a token. A list *reads* each record
+under its prefix, even a deleted one that it doesn't show.
 
 - **A session never goes backward.** No read gives anything older than a write to that record that the
   session has seen, and what it writes is later than all that it has seen.
   Nothing makes it forget a write, not even a step that fails. "Later" is one order of all commits,
   by their times, which every copy shares.
-- **A transaction does what it was asked.** Unless it's refused, each `get` is answered, in order, with
-  the transaction's own last write or else what the copy shows. Its commit has just the last write to
-  each record, has a new id, and is on that copy when the transaction returns.
+- **A transaction does what it was asked.** Unless it's refused, each `get` and `list` is answered, in
+  order. A `get` finds the transaction's own last write, or else what the copy shows. The commit has just
+  the last write to each record, has a new id, and is on that copy when the transaction returns.
+- **A list shows just what gets would.** It has those records under the prefix to which a `get` in its
+  place would give a value, each once and in order of bytes. It writes nothing, so a transaction that
+  only lists makes no commit and changes no copy.
 - **A check shows the record's last write in the whole store,** whichever copy serves it, and even if
   others are down. A transaction is refused just when one of those isn't as expected. If it commits,
   its writes are later than every write so far to a record that it checked.
-- **A refused transaction writes nothing.** It answers every check and no `get`, and changes no copy.
+- **A refused transaction writes nothing.** It answers every check and no `get` or `list`, and changes no copy.
   The session has then seen what the checks showed, so it never goes back from that.
 - **No copy shows a commit early, or in part.** A commit depends on all that its session had seen, and
   a copy never has one without those. For each record that one of its commits wrote, a copy shows that
@@ -213,11 +244,11 @@ commits were made. If a check fails, the run stops. The proofs rely on these che
 
 - That the whole program keeps the rules in NOTES.md, from one run to the next. Random scripts with
   every kind of step, on 1, 2, 3 and 5 copies and with power cuts between runs, are compared with a
-  model that has no tokens. It checks each value that's shown, that the last write in the script wins,
+  model that has no tokens. It checks each value and list that's shown, that the last write in the script wins,
   which checks fail, which copy serves, and the millisecond at which each commit arrives and each wait
   ends.
-- Recovery from a kill, a power cut or a failing disk, during a transaction, a refusal, a merge or a
-  `resume`, and two runs at once, even for the same phone number.
+- Recovery from a kill, a power cut or a failing disk, during a transaction, a refusal, a list, a merge
+  or a `resume`, and two runs at once, even for the same phone number.
 - That finding a last write doesn't get slower as the logs grow.
 - That a store is mended just when it should be, and that a session then never goes backward. The random
   scripts also run with the ends of logs spoiled in between, and a run that mends is stopped by a kill,
@@ -225,4 +256,4 @@ commits were made. If a check fails, the run stops. The proofs rely on these che
 - That each step stops the run if it needs a time beyond the end of the clock, and only then.
 - That a run loses no commit and spoils no store when its folder is replaced or its logs are linked.
 - That a sound store always opens, and that a sound copy always restarts.
-- Reading scripts and logs, and the transcript's wording.
+- Reading scripts and logs, and the transcript's wording, which includes a list's count and lines.
