@@ -179,57 +179,63 @@ had it. That looks like a write that a crash cut off.
 
 ## What's proved
 
-These hold within a run, for any number of copies and any order of transactions, arrivals, merges,
-kills and restarts. Most are claims on `Store` and its methods, in src/store.stet. A session has *seen*
-a write once it has made it, read it, or been given it by a merge or a token. A list *reads* each record
-under its prefix, even a deleted one that it doesn't show.
+These hold within one run, for any number of copies and any order of transactions, arrivals, merges,
+and copies being killed and restarted. That they carry over to the next run is only tested. Most are
+claims on `Store` and its methods, in src/store.stet.
+
+A session has *seen* a write once it has made it, read it, or been given it by a merge or a token. A
+list *reads* each record under its prefix, even a deleted one that it doesn't show. "Later" and "older"
+go by the commits' times, in one order that every copy shares.
 
 - **A session never goes backward.** No read gives anything older than a write to that record that the
-  session has seen, and what it writes is later than all that it has seen.
-  Nothing makes it forget a write, not even a step that fails. "Later" is one order of all commits,
-  by their times, which every copy shares.
+  session has seen, and what it writes is later than all that it has seen. Nothing makes it forget a
+  write, not even a step that fails.
 - **A transaction does what it was asked.** Unless it's refused, each `get` and `list` is answered, in
   order. A `get` finds the transaction's own last write, or else what the copy shows. The commit has just
-  the last write to each record, has a new id, and is on that copy when the transaction returns.
+  the transaction's last write to each record, has a new id, and is on that copy when the transaction
+  returns.
 - **A list shows just what gets would.** It has those records under the prefix to which a `get` in its
   place would give a value, each once and in order of bytes. It writes nothing, so a transaction that
   only lists makes no commit and changes no copy.
 - **A check shows the record's last write in the whole store,** whichever copy serves it, and even if
-  others are down. A transaction is refused just when one of those isn't as expected. If it commits,
+  others are down. A transaction is refused if and only if one of its checks fails. If it commits,
   its writes are later than every write so far to a record that it checked.
 - **A refused transaction writes nothing.** It answers every check and no `get` or `list`, and changes no copy.
   The session has then seen what the checks showed, so it never goes back from that.
 - **No copy shows a commit early, or in part.** A commit depends on all that its session had seen, and
   a copy never has one without those. For each record that one of its commits wrote, a copy shows that
   write or a later one.
-- **Copies converge.** An id names the same commit on every copy, and two copies that have every
-  commit show the same records.
+- **Copies that have every commit show the same records.** An id names the same commit on every copy.
 - **A merge loses nothing.** Both sessions then have all that either had seen.
 - **Nothing waits for more than it must.** A token gains only what its session read, wrote or was
   given, with the earlier commits from the same origins, and never has a commit that wasn't made. No
   other session's token changes. Unless the disk has failed, a copy holds back no commit that it could
   apply, and an arrival loses none that it held.
 - **The choice of a copy is right.** A transaction only runs on a copy that's up and has caught up with
-  it, which includes the last write to each record that it checks. The choice is the preferred copy if
-  that will do, and otherwise the first that will. It's only to wait or decline if none that the session
-  may use will do, and it's to wait just until the deadline.
+  it, which includes the last write to each record that it checks. The preferred copy is chosen if it
+  will do, and otherwise the first that will. A session is only kept waiting, or declined, if no copy
+  that it may use will do. Before its deadline it waits, and from then on it's declined.
 - **A change is logged before it counts.** A commit or a token is written and synced before it's
-  applied, and its JSON reads back as it was. Opening a store gives each session all its own commits
-  that are in the logs, even if a crash lost its token.
-- **Mending loses nothing.** A store that opens has each commit that it read from any copy's log,
-  unchanged and under the same id. If it was mended, as it always is after a bad last line in
-  `sessions.log`, every copy has every commit. That line is only cut off once they do.
+  applied, and its JSON reads back as it was.
+- **Opening a store keeps each commit that it read** from any copy's log, unchanged and under the same
+  id, even if it mends the store. The session that made that commit has then seen it, even if a crash
+  kept its token from being saved.
+- **Mending gives every copy every commit.** A store is always mended once a bad last line is found in
+  `sessions.log`, and that line is only cut off afterward.
 
 ## Where the proofs stop
 
-- **At the disk.** Nothing proves that a new run finds what the last one logged. So the rules above
-  start again from whatever the logs hold, once that has passed the checks below.
+- **Between runs.** Nothing proves that a new run finds what the last one logged, or that it notices a
+  bad line. A session is proved to get back its own commits. That it gets back what it read or was
+  given, and no more, is only tested. So the rules above start again from the commits and tokens that
+  the store opens with, once they have passed the checks below.
 - **At the engine,** which plays the script. It's proved never to run a transaction on a copy that's
   behind or lacks a checked record's last write, and to get a store with the copies that the script was
   read for. That it passes on each step as written, asks no more of a copy than that, makes the choice
   again after each arrival, adds nothing to a token for a wait, sends every commit, keeps the clock and
   prints what the store returned is only tested.
-- The claims are about calls that return or fail. They don't rule out a panic or an endless loop.
+- **At a step that doesn't finish.** The claims don't rule out a panic, an endless loop, or a step that
+  stops the run with a needless error.
 
 ## What's checked at run time
 
