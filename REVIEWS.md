@@ -50,3 +50,56 @@ means `truncate -s -3` on that file, and the copies are east, west and north.
 7. **Two failures aren't in README.md.** A spoiled `copies` file shuts the store, with no advice on getting
    going again. With output to a full disk, all 2,000 commits of a script were made with no transcript,
    and the exit code was 101.
+
+## 2027-01-07, at f9e8f24: one small bug
+
+A second review, of what the first didn't try. All of this was on the built program.
+
+- **Failing system calls.** 5,235 runs, each with an error or a signal at one file operation, on a sound
+  store and on two that needed mending. Each time, the next run opened the store, no session went
+  backward, the copies converged, and no temporary file was left.
+- **Damage at every byte.** 7,852 stores, each with a byte of one file changed or removed, its end cut or
+  zeroed, or a line repeated or removed. Each either served every session correctly or stayed shut with
+  no file changed, except where `sessions.log` lost whole lines, which is gap 3 above.
+- **Paths and input.** Odd folder names, a folder with other files or a store in it, copies named like
+  keywords, and scripts from links, FIFOs and non-blocking pipes.
+- **Size.** A log of 4.4 GB, 100,000 sessions, 30,000 commits held back, and a script that reaches the end
+  of the clock. No run was slow for its size.
+
+### The bug
+
+**A run destroys files that were in the folder before `init`,** if they're called `unfinished`, `mending`
+or `forgotten`. It takes one of those names, so it will be rare.
+
+    mkdir work
+    echo 'call Ann back' > work/unfinished
+    echo 'lost passwords' > work/forgotten
+    tmp/main init work east west
+    echo 'ann: get plan' | tmp/main run work
+
+- **The right answer:** both files keep their text. Nothing says that the folder has to be empty, and
+  `init` does refuse one where `copies` or `sessions.log` is someone else's file.
+- **What it did:** both commands exited with 0, and named neither file. `unfinished` was deleted, and
+  `forgotten` was overwritten with `37d71afb {"seen":{"counts":[]}}`. A file called `mending` is deleted
+  too. If one of the three is a folder, `init` succeeds and every run then exits with 1.
+
+### More gaps for the owner to decide
+
+Each was seen, and the worst is first.
+
+8. **README.md's cure for a damaged log can fail when no commit is lost.** Run `bob at west: set bill 10`,
+   `settle` and `ann at east: set plan gold`. Change a letter in line 1 of `copy-east.log`, which is Bob's
+   commit and is sound on both other copies. README.md says to cut the log there, and that the copy "gets
+   the rest back from the others". But that cuts off Ann's sound line, which only east has, so the store
+   stays shut. The advice is then to restore the log, which brings back the first error. Replacing just
+   the bad line with west's worked, and README.md doesn't mention that.
+9. **A backup that's taken during a run often won't open.** Of 40 made with `cp`, 25 stayed shut with
+   "has lost the commit", since their `sessions.log` was ahead of the copies' logs. Nobody finds out until
+   it's needed. `flock db cp -r db backup` waits for the run and made a good one. Should README.md say so?
+10. **One bad token stops a script halfway, for everyone.** Given `ann: set plan basic`, `resume tv east:9`
+    and then a write by Bob, Ann's is committed, Bob's is never tried, and the exit code is 1. Like any
+    failed run, that makes the next one copy each log first. So without room for the largest log, the store
+    then won't serve even a read (tried with a limit on file size).
+11. **A script that's cut short commits a wrong value.** A last line needs no newline, so
+    `ann: set plan gold; set bill 30` without its last two bytes commits a bill of 3, and exits with 0.
+    That could happen if the program that pipes in the script dies.
