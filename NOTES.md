@@ -1,10 +1,7 @@
 # Notes
 
 ## Open questions
-- Should a deletion that a `list` leaves out count as a read? The ticket says that listed records do,
-  and that those outside the prefix don't, but not this. It does count, because of rule 2. Otherwise Ann
-  could see that an add-on is gone, and then see it again on a copy that's behind. The price is that a
-  token can gain a commit that no line of the list names.
+None.
 
 ## Rules that must always hold
 1. I always see my own committed writes, or later ones.
@@ -43,7 +40,7 @@
   adds nothing to a token, not even the last writes that the transcript named.
 - A `list` reads each record under its prefix as a `get` would, even one that's deleted, for the token
   and for what the commit depends on. So a record that the transaction has already set or deleted adds
-  nothing, and nor does one outside the prefix.
+  nothing, and nor does one outside the prefix. A token can gain a deletion that no line of the list names.
 - A count of 1,000 or more has commas, as in `found 1,200 records`.
 - A session begins, having seen nothing, when its name is first used. It can't have a step's name.
 - A token gains the commits whose values the session read, not all that its copy had. So a session
