@@ -1050,6 +1050,101 @@ test "no copy shows a bill before the deletion that its list relied on" with sce
   })
 }
 
+test "a run's last commit reaches the other copies, though nothing more is printed" with scenarios {
+  with_store(() => {
+    expect_transcript("""
+      > ann: set plan gold
+           1ms  ann has seen nothing
+           1ms  east has caught up with ann, and serves it
+           1ms  committed as east:1, which depends on nothing
+           1ms  ann's token is now east:1
+           1ms  east:1 is sent out: west gets it at 101ms, north gets it at 101ms
+      """)
+
+    expect_transcript("""
+      > kill east
+           1ms  east is killed, which loses 0 commits in transit and 0 that it held back
+      > ann only west wait 0ms: get plan
+           2ms  ann has seen east:1
+           2ms  west has caught up with ann, and serves it
+           2ms  plan is "gold", from east:1
+      > show
+           2ms  east is down
+           2ms  west has east:1
+           2ms    plan is "gold", from east:1
+           2ms  north has east:1
+           2ms    plan is "gold", from east:1
+      """)
+  })
+}
+
+test "what's cut off or still held back when a script ends is left for the next run to send"
+    with scenarios {
+  with_store(() => {
+    expect_transcript("""
+      > cut east north
+           0ms  the link between east and north is cut, which loses 0 commits in transit
+      > delay west north 5s
+      > ann at east: set plan gold
+           1ms  ann has seen nothing
+           1ms  east has caught up with ann, and serves it
+           1ms  committed as east:1, which depends on nothing
+           1ms  ann's token is now east:1
+           1ms  east:1 is sent out: west gets it at 101ms, north is cut off
+      > ann only west: get plan; set bill 30
+           2ms  ann has seen east:1
+           2ms  west is behind: it lacks east:1
+           2ms  ann waits, until 1002ms at the latest
+         101ms  west applies east:1
+         101ms  west has caught up with ann, and serves it
+         101ms  plan is "gold", from east:1
+         101ms  committed as west:1, which depends on east:1
+         101ms  ann's token is now east:1,west:1
+         101ms  west:1 is sent out: east gets it at 201ms, north gets it at 5101ms
+      > bob at north: set roaming on
+         102ms  bob has seen nothing
+         102ms  north has caught up with bob, and serves it
+         102ms  committed as north:1, which depends on nothing
+         102ms  bob's token is now north:1
+         102ms  north:1 is sent out: east is cut off, west gets it at 5102ms
+      """)
+
+    expect_transcript("""
+         102ms  north lacks east:1, which east sends again, due at 202ms
+         102ms  north lacks west:1, which west sends again, due at 202ms
+         102ms  east lacks north:1, which north sends again, due at 202ms
+      > show
+         102ms  east has east:1,west:1
+         102ms    bill is "30", from west:1
+         102ms    plan is "gold", from east:1
+         102ms  west has east:1,west:1,north:1
+         102ms    bill is "30", from west:1
+         102ms    plan is "gold", from east:1
+         102ms    roaming is "on", from north:1
+         102ms  north has north:1
+         102ms    roaming is "on", from north:1
+      > ann only north: get plan; get bill
+         103ms  ann has seen east:1,west:1
+         103ms  north is behind: it lacks east:1,west:1
+         103ms  ann waits, until 1103ms at the latest
+         202ms  north applies east:1
+         202ms  north applies west:1
+         202ms  east applies north:1
+         202ms  north has caught up with ann, and serves it
+         202ms  plan is "gold", from east:1
+         202ms  bill is "30", from west:1
+      """)
+  })
+}
+
+test "after many short runs, a spoiled last line doesn't shut the store" with scenarios {
+  with_store(() => {
+    for number in 1..=5 { _ = play("ann: set plan plan-{number}") }
+    spoil("copy-east.log", "plan-5", "plxn-5")
+    expect play("ann: get plan").contains(`plan is "plan-5", from east:5`)
+  })
+}
+
 test "a script with a mistake changes nothing" with scenarios {
   with_store(() => {
     write_file("script", "ann: set plan gold\nann at south: get plan\n")
