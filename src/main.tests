@@ -1360,7 +1360,8 @@ test "a commit that was made after a line was dropped is still only sent again" 
 
 const copy_names: List<Text> = ["east", "west", "north", "south", "hub"]
 
-// Runs a script, checks it against the model, and returns how many of its steps were reached.
+// Runs a script, and checks its transcript and the logs that it leaves against the model. Returns
+// how many of its steps were reached.
 fn check_script(edit model: Model, script: Str) -> Size {
   result = run_command("run db", input: script)
   model.check_run(result.stdout)
@@ -1371,6 +1372,12 @@ fn check_script(edit model: Model, script: Str) -> Size {
     expect script.starts_with(steps)
   } else {
     expect result.exit_code == 0 and result.stderr == "" and steps + "\n" == script
+  }
+
+  for name in model.copy_names {
+    log = io.read_text("db/copy-{name}.log")
+    expect Set.of(log.lines().map(line => spoiling.id_on(line, model.copy_names)))
+      == model.commits_on(name)
   }
 
   steps.lines().size

@@ -27,7 +27,7 @@ data Running {
 // - `step_end`: when the step ends. For a transaction, that's known once it's served or declined.
 // - `refused`: the commit that was never made, if the last run had to stop for one in a token.
 pub type Model {
-  copy_names: List<Text>,
+  pub readonly copy_names: List<Text>,
   applied: Map<Text, Set<Text>>,
   made: List<Made> = [],
   seen: Map<Text, Set<Text>> = Map.of(session_names, name => (name, Set<Text>())),
@@ -63,7 +63,10 @@ pub fn Model.check_run(edit self, transcript: Str) {
   }
 
   @finish_step()
+  if @refused is none { @end_run() }
 }
+
+pub fn Model.commits_on(self, name: Str) -> Set<Text> { @applied[name] }
 
 pub fn Model.has_converged(self) -> Bool { @applied.all((_, ids) => ids.size == @made.size) }
 
@@ -101,6 +104,17 @@ fn Model.start_run(edit self) {
   if is_risky or not @expected_mending.is_empty() { @mend() }
   @has_bad_session_line = false
   for made in copy @made { @broadcast(made) }
+}
+
+// All that's on its way arrives, with no line to say so, and is applied if it can be. One pass will
+// do, since a commit is made after all that it depends on.
+fn Model.end_run(edit self) {
+  for made in copy @made {
+    for name in copy @copy_names {
+      has_arrived = @held.has((name, made.id)) or @links.is_on_its_way(made.id, name)
+      if has_arrived and @is_ready(name, made.id) { @applied[name].add(made.id) }
+    }
+  }
 }
 
 fn Model.mend(edit self) {

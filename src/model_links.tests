@@ -40,6 +40,10 @@ pub fn Links.arrive(edit self, id: Str, to: Str, now: Int) {
   @on_the_way.remove(at else panic("{id} wasn't due at {to} at {now}ms"))
 }
 
+pub fn Links.is_on_its_way(self, id: Str, to: Str) -> Bool {
+  @on_the_way.any(sent => sent.id == id and sent.to == to)
+}
+
 pub fn Links.has_delivered_all_by(self, time: Int) -> Bool {
   @on_the_way.all(sent => sent.due > time)
 }
