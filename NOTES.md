@@ -25,6 +25,8 @@ None.
 13. A list shows just those records under the prefix to which a `get` in its place would give a value,
     each once and in order.
 14. Listing changes no record, and a transaction that only lists makes no commit.
+15. When a script ends, each commit that was on its way is saved on its copy, unless that copy lacks its
+    prerequisites.
 
 ## Other rules
 - One process runs all the copies, each with a file of its own, on a simulated network and clock. So a

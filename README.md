@@ -56,6 +56,10 @@ Each line is a step, and `#` begins a comment, unless it's inside a key or a val
 | `wait 200ms`, `settle` | Lets that much time pass, or enough for all that's on its way to arrive |
 | `show` | Lists each copy's records, and the commits that it holds back |
 
+When the script ends, all that's on its way arrives and is saved, as in `settle`, but nothing more is
+printed. A copy that's down or cut off still gets nothing, and a commit that's still held back isn't
+applied. The next run sends those again, as it does any that a run leaves when it's killed or fails.
+
 Names of copies and sessions are made of a to z, digits, `-` and `_`. A key or a value is one word of
 ASCII, or any text as a JSON string, as in `set plan "Gold Plus"`. An escape for half a surrogate pair
 is a mistake.
@@ -251,8 +255,8 @@ commits were made. If a check fails, the run stops. The proofs rely on these che
 - That the whole program keeps the rules in NOTES.md, from one run to the next. Random scripts with
   every kind of step, on 1, 2, 3 and 5 copies and with power cuts between runs, are compared with a
   model that has no tokens. It checks each value and list that's shown, that the last write in the script wins,
-  which checks fail, which copy serves, and the millisecond at which each commit arrives and each wait
-  ends.
+  which checks fail, which copy serves, the millisecond at which each commit arrives and each wait
+  ends, and which commits each log has once the run is over.
 - Recovery from a kill, a power cut or a failing disk, during a transaction, a refusal, a list, a merge
   or a `resume`, and two runs at once, even for the same phone number.
 - That finding a last write doesn't get slower as the logs grow.

@@ -22,7 +22,7 @@ pub fn play(take opened: Store, lines: [Line]) {
 
   if engine.store.mended is some(losses) { engine.report_mending(losses) }
 
-  // The last run may have ended with commits still on their way.
+  // The last run may have failed, or ended with a copy down or cut off.
   for from in 0..engine.copy_count() {
     for to in 0..engine.copy_count() { engine.send_missing(from, to) }
   }
@@ -36,7 +36,13 @@ pub fn play(take opened: Store, lines: [Line]) {
     _ = Stdout.flush()
   }
 
-  engine.store.close()
+  engine.finish()
+}
+
+// Saves all that's on its way, as `settle` would, but prints nothing.
+fn Engine.finish(take self) {
+  while @network.take_next() is some(message) { _ = @store.deliver(message.id, message.to) }
+  @store.close()
 }
 
 fn Engine.report_mending(self, losses: [Loss]) {

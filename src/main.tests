@@ -30,6 +30,9 @@ fn play(script: Str) -> Text {
   result.stdout
 }
 
+// A script that ends with this loses all that's on its way, so the next run finds copies behind.
+const kill_all = "kill east\nkill west\nkill north"
+
 fn steps_in(transcript: Str) -> Text {
   transcript.lines().filter_map(line => line.strip_prefix("> ")).join("\n")
 }
@@ -99,7 +102,7 @@ test "a session is sent to a copy that has its write" with scenarios {
 
 test "a session that won't wait long enough is declined" with scenarios {
   with_store(() => {
-    _ = play("ann at east: delete plan")
+    _ = play("ann at east: delete plan\n{kill_all}")
     expect_transcript("""
            1ms  west lacks east:1, which east sends again, due at 101ms
            1ms  north lacks east:1, which east sends again, due at 101ms
@@ -423,47 +426,39 @@ test "billing can't undo an upgrade, in that run or the next" with scenarios {
       """)
 
     expect_transcript("""
-         105ms  west lacks east:2 to east:3, which east sends again, due at 205ms
-         105ms  north lacks east:2 to east:3, which east sends again, due at 205ms
       > agent only north: latest bill; get plan
          106ms  agent has seen nothing
          106ms  bill was last written by east:3
-         106ms  north is behind: it lacks east:3
-         106ms  agent waits, until 1106ms at the latest
-         205ms  west applies east:2
-         205ms  west applies east:3
-         205ms  north applies east:2
-         205ms  north applies east:3
-         205ms  north has caught up with agent, and serves it
-         205ms  bill is "30", from east:3
-         205ms  plan is "gold", from east:2
-         205ms  agent's token is now east:3
+         106ms  north has caught up with agent, and serves it
+         106ms  bill is "30", from east:3
+         106ms  plan is "gold", from east:2
+         106ms  agent's token is now east:3
       > ann at west: expect plan gold; expect bill 30; set plan "Gold Plus"
-         206ms  ann has seen east:2
-         206ms  plan was last written by east:2
-         206ms  bill was last written by east:3
-         206ms  west has caught up with ann, and serves it
-         206ms  plan is "gold", from east:2
-         206ms  bill is "30", from east:3
-         206ms  committed as west:1, which depends on east:3
-         206ms  ann's token is now east:3,west:1
-         206ms  west:1 is sent out: east gets it at 306ms, north gets it at 306ms
+         107ms  ann has seen east:2
+         107ms  plan was last written by east:2
+         107ms  bill was last written by east:3
+         107ms  west has caught up with ann, and serves it
+         107ms  plan is "gold", from east:2
+         107ms  bill is "30", from east:3
+         107ms  committed as west:1, which depends on east:3
+         107ms  ann's token is now east:3,west:1
+         107ms  west:1 is sent out: east gets it at 207ms, north gets it at 207ms
       > agent at north: expect plan "gold plus"; delete plan
-         207ms  agent has seen east:3
-         207ms  plan was last written by west:1
-         207ms  north is behind: it lacks west:1
-         207ms  east is behind: it lacks west:1
-         207ms  west has caught up with agent, and serves it
-         207ms  plan is "Gold Plus", from west:1
-         207ms  plan was expected to be "gold plus"
-         207ms  agent is refused, and nothing was written
-         207ms  agent's token is now east:3,west:1
+         108ms  agent has seen east:3
+         108ms  plan was last written by west:1
+         108ms  north is behind: it lacks west:1
+         108ms  east is behind: it lacks west:1
+         108ms  west has caught up with agent, and serves it
+         108ms  plan is "Gold Plus", from west:1
+         108ms  plan was expected to be "gold plus"
+         108ms  agent is refused, and nothing was written
+         108ms  agent's token is now east:3,west:1
       > agent at north: get plan
-         208ms  agent has seen east:3,west:1
-         208ms  north is behind: it lacks west:1
-         208ms  east is behind: it lacks west:1
-         208ms  west has caught up with agent, and serves it
-         208ms  plan is "Gold Plus", from west:1
+         109ms  agent has seen east:3,west:1
+         109ms  north is behind: it lacks west:1
+         109ms  east is behind: it lacks west:1
+         109ms  west has caught up with agent, and serves it
+         109ms  plan is "Gold Plus", from west:1
       """)
   })
 }
@@ -859,23 +854,16 @@ test "what's listed counts as read, in this run and the next" with scenarios {
       """)
 
     expect_transcript("""
-         103ms  west lacks east:1, which east sends again, due at 203ms
-         103ms  east lacks north:2, which north sends again, due at 203ms
-         103ms  west lacks north:2, which north sends again, due at 203ms
       > tv only west wait 0ms: list ann/addon/
          104ms  tv has seen east:1
-         104ms  west is behind: it lacks east:1
-         104ms  tv is declined, and nothing was read or written
+         104ms  west has caught up with tv, and serves it
+         104ms  found 1 record under ann/addon/
+         104ms  ann/addon/roaming is "on", from east:1
       > tv only west: list ann/addon/
          105ms  tv has seen east:1
-         105ms  west is behind: it lacks east:1
-         105ms  tv waits, until 1105ms at the latest
-         203ms  west applies east:1
-         203ms  east applies north:2
-         203ms  west applies north:2
-         203ms  west has caught up with tv, and serves it
-         203ms  found 1 record under ann/addon/
-         203ms  ann/addon/roaming is "on", from east:1
+         105ms  west has caught up with tv, and serves it
+         105ms  found 1 record under ann/addon/
+         105ms  ann/addon/roaming is "on", from east:1
       """)
   })
 }
@@ -1201,17 +1189,11 @@ test "a copy whose last line went bad gets its commit back, and doesn't reuse th
       """)
 
     expect_transcript("""
-           3ms  west lacks east:3, which east sends again, due at 103ms
-           3ms  north lacks east:3, which east sends again, due at 103ms
       > ann only west: get plan; get bill
            4ms  ann has seen east:3
-           4ms  west is behind: it lacks east:3
-           4ms  ann waits, until 1004ms at the latest
-         103ms  west applies east:3
-         103ms  north applies east:3
-         103ms  west has caught up with ann, and serves it
-         103ms  plan is "gold", from east:2
-         103ms  bill is "30", from east:3
+           4ms  west has caught up with ann, and serves it
+           4ms  plan is "gold", from east:2
+           4ms  bill is "30", from east:3
       """)
   })
 }
@@ -1266,7 +1248,7 @@ test "a copy that has lost only another's commit is sent it again" with scenario
 
 test "the store stays shut if no copy has a commit that a session saw" with scenarios {
   with_store(() => {
-    _ = play("ann at east: set plan basic\nsettle\nann at east: set plan gold")
+    _ = play("{unseen_upgrade}\n{kill_all}")
     spoil("copy-east.log", "gold", "gxld")
     expect refusal().contains("has lost the commit east:2, which ann has seen")
   })
@@ -1303,7 +1285,7 @@ test "a log that's missing or bad before its last line shuts the store, until it
 
 // Ann has read gold, which only east has. The last line of sessions.log is all that says so.
 const ann_read_gold =
-  "ops at east: set plan basic\nsettle\nops at east: set plan gold\nann: get plan"
+  "ops at east: set plan basic\nsettle\nops at east: set plan gold\nann: get plan\n{kill_all}"
 
 test "a bad last line in sessions.log doesn't bring the old plan back" with scenarios {
   with_store(() => {
@@ -1383,6 +1365,11 @@ fn check_script(edit model: Model, script: Str) -> Size {
   steps.lines().size
 }
 
+// Half the time, this loses all that's on its way.
+fn random_ending(names: [Text], edit rng: random.Rng) -> Text {
+  if rng.below(2) == 0 { names.map(name => "kill {name}\n").join("") } else { "" }
+}
+
 test "random scripts keep every rule, from one run to the next" (seed: u32) with scenarios {
   set_time_limit(120s)
   names = copy_names[..each(1, 2, 3, 5)]
@@ -1390,7 +1377,7 @@ test "random scripts keep every rule, from one run to the next" (seed: u32) with
     expect run_command("init db {names.join(" ")}") == CommandResult {}
     var rng = random.new(seed), model = Model(names), step_count = 0
     while step_count < 100 {
-      script = model.random_script(edit rng, 50)
+      script = model.random_script(edit rng, 50) + random_ending(names, edit rng)
       step_count += check_script(edit model, script)
       if rng.below(2) == 0 { power_loss() }
     }
@@ -1447,8 +1434,7 @@ test "random scripts keep every rule, however the ends of logs are spoiled betwe
     expect run_command("init db {names.join(" ")}") == CommandResult {}
     var rng = random.new(seed), model = Model(names)
     for _ in 0..8 {
-      script = model.random_script(edit rng, 12)
-        + if rng.below(2) == 0 { "wait 100ms\n" } else { "" }
+      script = model.random_script(edit rng, 12) + random_ending(names, edit rng)
       _ = check_script(edit model, script)
       if rng.below(2) == 0 { power_loss() }
       spoil_copies(edit model, names, edit rng)
@@ -1506,7 +1492,7 @@ test "whatever stops a run that mends the store, the next one finishes the job" 
         spoil("sessions.log", `"bob","token":{"counts":[2,`, `"bob","token":{"counts":[0,`)
     }
 
-    simulate(() => for _ in 0..2 { _ = run_command("run db") })
+    simulate(() => for _ in 0..2 { _ = run_command("run db", input: kill_all) })
     if each(true, false) { power_loss() }
     expect_scattered_is_mended()
 
@@ -1537,20 +1523,35 @@ test "whatever fails during a run, the next one keeps every promise" with scenar
     told = simulate(() => run_command("run db", input: plan_change)).stdout
 
     // Nothing has been sent again yet, so this is just what each copy recovered.
-    for name in ["east", "west", "north"] {
-      shown = play("new-{name} only {name}: get plan; get price; get bill")
+    looks = copy_names[..3].map(name => "new-{name} only {name}: get plan; get price; get bill")
+    for shown in parts_of(play("{looks.join("\n")}\n{kill_all}")) {
       expect shown.contains(`plan is "gold"`) == shown.contains(`price is "30"`)
       if shown.contains(`bill is "30"`) { expect shown.contains(`plan is "gold"`) }
     }
 
     power_loss()
-    ann_sees_gold = play("ann at north: get plan").contains(`plan is "gold"`)
+    ann_sees_gold = play("ann at north: get plan\n{kill_all}").contains(`plan is "gold"`)
     bob_sees_gold = play("bob at north: get plan").contains(`plan is "gold"`)
     settled = play("settle\nshow")
     expect settled.count(`plan is "gold"`) == if ann_sees_gold { 3 } else { 0 }
     if told.contains("committed as east:2") { expect ann_sees_gold }
     if told.contains(`plan is "gold"`) { expect bob_sees_gold }
     if told.contains("committed as west:1") { expect settled.count(`bill is "30"`) == 3 }
+  })
+}
+
+test "whatever fails as the last commits arrive, a run that ends well has saved them"
+    with scenarios {
+  with_store(() => {
+    script = "ann at east: set plan gold\nbob at west: set bill 30"
+    result = simulate(() => run_command("run db", input: script))
+
+    if each(true, false) { power_loss() }
+    shown = play("show")
+    if result.exit_code == 0 { expect shown.count(" has east:1,west:1\n") == 3 }
+    if result.stdout.contains("committed as west:1") {
+      expect play("show").count(" has east:1,west:1\n") == 3
+    }
   })
 }
 
@@ -1609,8 +1610,8 @@ const stale_sweep = "billing at west: expect plan basic; set plan basic; set bil
 test "whatever fails, a refusal writes nothing, and what it showed isn't taken back"
     with scenarios {
   with_store(() => {
-    _ = play(unseen_upgrade)
-    told = simulate(() => run_command("run db", input: stale_sweep)).stdout
+    _ = play("{unseen_upgrade}\n{kill_all}")
+    told = simulate(() => run_command("run db", input: "{stale_sweep}\n{kill_all}")).stdout
 
     if each(true, false) { power_loss() }
     shown = play("billing at west: get plan")
@@ -1624,7 +1625,7 @@ test "whatever fails, a refusal writes nothing, and what it showed isn't taken b
 test "what a refusal showed isn't taken back when its line in sessions.log goes bad"
     with scenarios {
   with_store(() => {
-    expect play("{unseen_upgrade}\n{stale_sweep}").contains("billing is refused")
+    expect play("{unseen_upgrade}\n{stale_sweep}\n{kill_all}").contains("billing is refused")
     spoil("sessions.log", "billing", "bxlling")
     expect play("billing at west: get plan").contains(`plan is "gold"`)
   })
@@ -1632,7 +1633,7 @@ test "what a refusal showed isn't taken back when its line in sessions.log goes 
 
 test "whatever fails as a number is claimed, it's never given to two people" with scenarios {
   with_store(() => {
-    script = "ann at east: absent 555; set 555 ann"
+    script = "ann at east: absent 555; set 555 ann\n{kill_all}"
     ann_was_told = simulate(() => run_command("run db", input: script)).stdout.contains("committed")
 
     if each(true, false) { power_loss() }
@@ -1648,8 +1649,8 @@ test "whatever fails as a number is claimed, it's never given to two people" wit
 
 test "whatever fails, a record that a list showed to be gone stays gone" with scenarios {
   with_store(() => {
-    _ = play(unseen_removal)
-    told = simulate(() => run_command("run db", input: "ann at east: list ann/")).stdout
+    _ = play("{unseen_removal}\n{kill_all}")
+    told = simulate(() => run_command("run db", input: "ann at east: list ann/\n{kill_all}")).stdout
 
     if each(true, false) { power_loss() }
     shown = play("ann at west: list ann/")
@@ -1693,8 +1694,8 @@ test "two runs at once act as if one ran after the other" (first: Concurrent, se
 test "of two runs that claim a number at once, just one gets it" with scenarios {
   set_time_limit(120s)
   with_store(() => {
-    write_file("first", "ann at east: absent 555; set 555 ann")
-    write_file("second", "bob at west: absent 555; set 555 bob")
+    write_file("first", "ann at east: absent 555; set 555 ann\n{kill_all}")
+    write_file("second", "bob at west: absent 555; set 555 bob\n{kill_all}")
     write_file("look", "show")
     check_concurrent("run db first", "run db second", reads: ["run db look"])
 

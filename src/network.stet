@@ -48,10 +48,13 @@ pub fn Network.send(edit self, id: CommitId, to: CopyIndex, now: Time) {
 
 pub fn Network.next_due(self) -> Time? { @in_flight.peek()?.due }
 
-// Removes the next message to arrive, unless it's due after `time`.
+// Removes the next message to arrive.
+pub fn Network.take_next(edit self) -> Message? { @in_flight.pop(arrives_first) }
+
+// The same, unless it's due after `time`.
 pub fn Network.take_due(edit self, time: Time) -> Message? {
   if (try @next_due()) > time { return none }
-  @in_flight.pop(arrives_first)
+  @take_next()
 }
 
 pub fn Network.is_cut(self, link: Link) -> Bool { @cut_links.has(link) }
