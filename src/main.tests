@@ -66,6 +66,37 @@ test "init leaves a store alone, even one that has lost its list of copies" with
   })
 }
 
+fn names_taken(names: Str) -> CommandResult {
+  failure(1, "that folder already has {names}, which a store would take for its own")
+}
+
+test "init refuses a folder that has a name which runs use, and says which" with scenarios {
+  with_store(() => {
+    name = each("unfinished", "mending", "forgotten")
+    (path, text) = each((name, "call Ann back\n"), (name, ""), ("{name}/notes", "call Ann back\n"))
+    write_file("work/{path}", text)
+
+    expect run_command("init work east west") == names_taken(name)
+    expect io.list_names("work") == [name] and read_file("work/{path}") == text
+  })
+}
+
+test "init names all that's in its way" with scenarios {
+  with_store(() => {
+    for name in ["forgotten", "unfinished"] { write_file("work/{name}", "notes\n") }
+    expect run_command("init work east west") == names_taken("unfinished, forgotten")
+  })
+}
+
+test "init makes no log in a folder that it refuses for another" with scenarios {
+  with_store(() => {
+    write_file("work/copy-west.log", "notes\n")
+    expect run_command("init work east west")
+      == failure(1, `"work/copy-west.log": it already exists`)
+    expect io.list_names("work") == ["copy-west.log"]
+  })
+}
+
 test "init needs distinct, plain names" with scenarios {
   with_store(() => {
     expect run_command("init new {each("", "east east", "East", "../east", "a:1")}").exit_code == 2
