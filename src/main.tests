@@ -1,5 +1,6 @@
 // These tests run the real main on a simulated machine.
 import file_details
+import file_trees
 import io
 import random
 import sim
@@ -94,6 +95,72 @@ test "init makes no log in a folder that it refuses for another" with scenarios 
     expect run_command("init work east west")
       == failure(1, `"work/copy-west.log": it already exists`)
     expect io.list_names("work") == ["copy-west.log"]
+  })
+}
+
+const store_names: List<Text> = [
+  "copies", "sessions.log", "copy-east.log", "copy-west.log", "copy-north.log", "unfinished",
+  "mending", "forgotten",
+]
+
+test "no run ever makes a file but those in store_names" with scenarios {
+  set_time_limit(120s)
+  with_store(() => {
+    write_file("db/sessions.log", "junk")
+    _ = run_with_pause("ann: set plan gold\nkill east\nrestart east", () => {
+      names = io.list_names("db") catch e { panic("{e}") }
+      expect names.all(name => store_names.has(name) or file_trees.is_unfinished(name))
+    }, last_operation: 300)
+  })
+}
+
+type Belonging = notes | empty | read_only | folder | pipe | link | dangling_link | hard_link
+
+// A link is to my empty file, work/blank.
+fn put(kind: Belonging, path: Path) {
+  match kind {
+    :notes => io.save(path, "call Ann back\n")
+    :empty => io.save(path, "")
+    :read_only => {
+      io.save(path, "")
+      file_details.chmod(path, 0o444)
+    }
+    :folder => io.make_folders(path)
+    :pipe => file_details.make_pipe(path, 0o644)
+    :link => file_details.make_symlink("blank", path)
+    :dangling_link => file_details.make_symlink("nowhere", path)
+    :hard_link => file_details.make_hard_link("work/blank", path)
+  }
+}
+
+fn contents_of(folder: Path) -> Map<Text, io.Stat> {
+  Map.of(io.walk(folder, _ => true), entry => (entry.name, entry.stat))
+}
+
+test "whatever I have in a folder, making and using a store there leaves it as it was"
+    with scenarios {
+  scenarios.run(main, autostart: false, () => {
+    name = each(store_names + ["plans", "copy-south.log"])
+    kind = each(Belonging.all)
+    write_file("work/blank", "")
+    put(kind, "work/{name}")
+    mine = contents_of("work")
+
+    // An empty log can't be told from one that an interrupted init left.
+    is_leftover = store_names.has(name) and name.ends_with(".log") and kind is :empty
+    result = run_command("init work east west north")
+    if store_names.has(name) and not is_leftover {
+      expect result.exit_code == 1 and contents_of("work") == mine
+      expect name == "copies" or result.stderr.contains(name)
+      return
+    }
+
+    // This run mends the store, so it uses every file that a run can.
+    expect result == CommandResult {}
+    write_file("work/sessions.log", "junk")
+    expect run_command("run work", input: "ann: set plan gold\n").exit_code == 0
+    now = contents_of("work")
+    expect mine.all((entry, stat) => now.get(entry) == stat or (is_leftover and entry == name))
   })
 }
 
