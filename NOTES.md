@@ -1,7 +1,10 @@
 # Notes
 
 ## Open questions
-None.
+- Does rule 16 cover an empty file of mine that has a log's name, such as `sessions.log`? It can't be told
+  from what an interrupted `init` leaves, and rerunning that has to work. So it becomes the log.
+- Does it cover a file that I name `unfinished`, `mending` or `forgotten` once the store is made, or that an
+  older `init` let through? It doesn't: only `init` looks, and a run takes those names for the store's.
 
 ## Rules that must always hold
 1. I always see my own committed writes, or later ones.
@@ -27,6 +30,8 @@ None.
 14. Listing changes no record, and a transaction that only lists makes no commit.
 15. When a script ends, each commit that was on its way is saved on its copy, unless that copy lacks its
     prerequisites.
+16. Making and using a store never changes or removes anything of mine that was in its folder. If `init`
+    refuses a folder for what's in it, that folder is left as it was.
 
 ## Other rules
 - One process runs all the copies, each with a file of its own, on a simulated network and clock. So a

@@ -145,6 +145,11 @@ checksum and a JSON record, and is synced before the transcript reports it. Logs
 and a run holds them in memory. On one machine, 100,000 writing transactions on three copies took a
 minute (four syncs each) and 130 MB, and opening that store again took 0.3 s.
 
+The folder may have other files of yours, but the names `unfinished`, `mending` and `forgotten` are the
+store's too. `init` refuses a folder that has anything with one of those, or that has anything but a
+plain, empty file where a log would go. It then exits with 1, and leaves the folder as it was. An `init`
+that was interrupted can be run again.
+
 The empty file `unfinished` means that a run is going on, or that the last one stopped early. Leave it
 there. It tells the next run to copy each log, which makes sure that all of it is on the disk.
 
@@ -265,5 +270,6 @@ commits were made. If a check fails, the run stops. The proofs rely on these che
   a power cut or a failing disk at each file operation.
 - That each step stops the run if it needs a time beyond the end of the clock, and only then.
 - That a run loses no commit and spoils no store when its folder is replaced or its logs are linked.
+- That making and using a store leaves your own files alone.
 - That a sound store always opens, and that a sound copy always restarts.
 - Reading scripts and logs, and the transcript's wording, which includes a list's count and lines.

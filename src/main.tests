@@ -1414,6 +1414,15 @@ test "a read that sessions.log has lost still counts after a copy loses that com
   })
 }
 
+test "a spoiled `forgotten` that's reached through a link is saved where it is" with scenarios {
+  with_store(() => {
+    write_file("db/moved", "junk")
+    file_details.make_symlink("moved", "db/forgotten")
+    expect play("").contains("every copy is brought up to date")
+    expect io.read_text("db/moved").contains("seen")
+  })
+}
+
 test "settling makes up for whole lines that sessions.log has lost" with scenarios {
   with_store(() => {
     _ = play(ann_read_gold)

@@ -15,6 +15,7 @@ import error
 import file_details
 import io
 import json
+import system
 import ./commit { Commit, Stamp, Time, equal_commits_chain }
 import ./copies { Copies }
 import ./log_file { Damaged }
@@ -229,16 +230,35 @@ pub ForeignToken is Shown {
   }
 }
 
+// A folder has things that a run would overwrite or remove.
+pub data NamesTaken { names: List<RunFile> }
+
+pub NamesTaken is Shown {
+  fn text(self) -> LogLine {
+    names = system.unquoted_line(@names.map(file => file.name).join(", "))
+    "that folder already has {names}, which a store would take for its own"
+  }
+}
+
+// The files that a run makes when it needs them, and that a new store doesn't have.
+pub type RunFile = unfinished | mending | forgotten
+
 const sessions_file = "sessions.log"
 
 fn copy_file(name: Str) -> Text { "copy-{name}.log" }
 
 fn copies_path(folder: Path) -> Path { "{folder}/copies" }
-fn unfinished_path(folder: Path) -> Path { "{folder}/unfinished" }
-fn forgotten_path(folder: Path) -> Path { "{folder}/forgotten" }
-fn mending_path(folder: Path) -> Path { "{folder}/mending" }
 fn sessions_path(folder: Path) -> Path { "{folder}/{sessions_file}" }
 fn copy_path(folder: Path, name: Str) -> Path { "{folder}/{copy_file(name)}" }
+
+// The names are written out, since a path that has one from data can't be saved through a link.
+fn run_file_path(folder: Path, file: RunFile) -> Path {
+  match file {
+    :unfinished => "{folder}/unfinished"
+    :mending => "{folder}/mending"
+    :forgotten => "{folder}/forgotten"
+  }
+}
 
 // Makes an empty store. It's safe to run this again if it was interrupted.
 pub fn create(folder: Path, copies: Copies) {
@@ -246,16 +266,24 @@ pub fn create(folder: Path, copies: Copies) {
   _lock = io.lock("{folder}/")
   if io.exists(copies_path(folder)) { fail error.other("there's already a store in that folder") }
 
-  create_log(sessions_path(folder))
-  for name in copies.names { create_log(copy_path(folder, name)) }
+  taken = RunFile.all.filter(file => io.exists(run_file_path(folder, file)))
+  if not taken.is_empty() { fail NamesTaken { names: taken } }
+
+  // No log is made until all are known to be free, so a folder that's refused is left as it was.
+  logs = [sessions_path(folder)] + copies.names.map(name => copy_path(folder, name))
+  for log in logs { check_free_for_log(log) }
+  for log in logs { _ = io.open_to_write(log) }
 
   // This comes last, so a store never lacks a log unless something has removed it.
   io.save_new(copies_path(folder), log_file.line_of(json.encode(copies)))
 }
 
-fn create_log(path: Path) {
-  file = io.open_to_write(path)
-  if file.size() > 0 { fail file.error(:exists) }
+// Allows only what an interrupted `create` leaves: an empty file that can be written, and that has
+// no other name.
+fn check_free_for_log(path: Path) {
+  found = file_details.metadata(path, follow: false) else return
+  if found.kind != :file or found.size > 0 or found.links > 1 { fail io.error(path, :exists) }
+  _ = io.open_to_write(path, create: false)
 }
 
 pub fn read_copies(folder: Path) -> Copies {
@@ -279,7 +307,7 @@ pub fn open(folder: Path, copies: Copies) -> Store {
   lock = io.lock("{folder}/")
   if read_copies(folder) != copies { fail io.error(copies_path(folder), :changed) }
 
-  if io.exists(unfinished_path(folder)) { rewrite_logs(folder, lock, copies) }
+  if io.exists(run_file_path(folder, :unfinished)) { rewrite_logs(folder, lock, copies) }
   var logs = List<node.Recovered>()
   for name in copies.names {
     logs.push(node.recover(copy_path(folder, name), copies.names.size))
@@ -331,22 +359,25 @@ fn start(
   made = made_in(logs)
   check_logs_agree(logs, copies)
   check_tokens(saved.tokens, made, copies)
-  _ = io.open_to_write(unfinished_path(folder), durable: false)
+  _ = io.open_to_write(run_file_path(folder, :unfinished), durable: false)
 
   losses = mending.losses_in(logs, made)
 
   // A bad line may have been all that said what some session saw. Any copy will do for it only
   // while they all have every commit that was made by then.
-  may_go_backward =
-    saved.ending.torn_bytes > 0 or not mending.have_what_was_forgotten(logs, forgotten_path(folder))
-  needs_mending = may_go_backward or not losses.is_empty() or io.exists(mending_path(folder))
+  may_go_backward = saved.ending.torn_bytes > 0
+    or not mending.have_what_was_forgotten(logs, run_file_path(folder, :forgotten))
+  needs_mending =
+    may_go_backward or not losses.is_empty() or io.exists(run_file_path(folder, :mending))
 
   repairs = repairs_in(logs, saved, copies)
 
   spec recovered = logs
   var nodes = start_copies(folder, copies, logs)
   if needs_mending { mend(folder, lock, edit nodes) }
-  if may_go_backward { mending.save_forgotten(forgotten_path(folder), made) }
+  if may_go_backward {
+    mending.save_forgotten(run_file_path(folder, :forgotten), made)
+  }
 
   prove every up in nodes {
     if needs_mending { up.replica.applied.covers(made) }
@@ -418,15 +449,18 @@ fn mend(folder: Path, lock: io.Lock, edit nodes: List<Node>) {
   }
 
   // The mark is on the disk before the work begins, and stays until all of it is done.
-  claim before mending.share_all(_) { io.open_to_write(mending_path(folder), _, true) returned _ }
+  claim before mending.share_all(_) {
+    io.open_to_write(run_file_path(folder, :mending), _, true) returned _
+  }
+
   claim before io.remove(_, _) { mending.share_all returned _ }
 
   check_in_place(folder, lock)
-  _ = io.open_to_write(mending_path(folder))
+  _ = io.open_to_write(run_file_path(folder, :mending))
   mending.share_all(edit nodes)
 
   check_in_place(folder, lock)
-  io.remove(mending_path(folder))
+  io.remove(run_file_path(folder, :mending))
 }
 
 // A run that failed or was killed may have left a record that reads back but isn't on the disk.
@@ -442,7 +476,7 @@ fn rewrite_logs(folder: Path, lock: io.Lock, copies: Copies) {
 pub fn Store.close(take self) {
   {
     check_in_place(@folder, @lock)
-    io.remove(unfinished_path(@folder), durable: false)
+    io.remove(run_file_path(@folder, :unfinished), durable: false)
   } catch _ {}
 }
 
