@@ -24,9 +24,14 @@ fn failure(exit_code: Int, message: Str) -> CommandResult {
   CommandResult { exit_code, stderr: "neverold: {message}\n" }
 }
 
-// Runs a script, and returns its transcript.
+// Adds the newline that ends a script's last line, if it has any, and runs it.
+fn run_script(script: Str, folder: Str = "db") -> CommandResult {
+  run_command("run {folder}", input: if script.is_empty() { "" } else { "{script}\n" })
+}
+
+// The same, for a script that has to end well. Returns its transcript.
 fn play(script: Str) -> Text {
-  result = run_command("run db", input: script)
+  result = run_script(script)
   expect result.exit_code == 0 and result.stderr == ""
   result.stdout
 }
@@ -425,7 +430,7 @@ test "a session can take up a printed token, which never takes it backward" with
 
 test "a token with a commit that was never made stops the run" with scenarios {
   with_store(() => {
-    expect run_command("run db", input: "resume tv east:1\ntv: get plan") == CommandResult {
+    expect run_script("resume tv east:1\ntv: get plan") == CommandResult {
       ..failure(1, "that token has the commit east:1, which this store has never made"),
       stdout: "> resume tv east:1\n",
     }
@@ -1243,7 +1248,7 @@ test "a script with a mistake changes nothing" with scenarios {
 test "a script or a store that can't be read is reported" with scenarios {
   with_store(() => {
     expect run_command("run db missing") == failure(2, `"missing": no such file or folder`)
-    expect run_command("run db", input: [0xff]) == failure(2, "the script isn't UTF-8")
+    expect run_command("run db", input: [0xff, '\n']) == failure(2, "the script isn't UTF-8")
     expect run_command("run other") == failure(1, `"other/copies": no such file or folder`)
 
     write_file("db/copy-west.log", "junk\nmore junk\n")
@@ -1356,7 +1361,7 @@ test "the store stays shut if two copies disagree on a commit that its origin lo
   with_store(() => {
     _ = play(gold_everywhere)
     expect run_command("init other east west north") == CommandResult {}
-    expect run_command("run other", input: gold_everywhere.replace("gold", "free")).exit_code == 0
+    expect run_script(gold_everywhere.replace("gold", "free"), "other").exit_code == 0
     io.copy_file("other/copy-north.log", "db/copy-north.log")
     spoil("copy-east.log", "gold", "gxld")
     expect refusal().contains("the logs of west and north disagree on the commit east:2")
@@ -1503,7 +1508,7 @@ fn logs_on_disk() -> Map<Text, List<u8>> {
 // Expects the store to stay shut, with its logs as they were, and returns the message.
 fn refusal() -> Text {
   before = logs_on_disk()
-  result = run_command("run db", input: "ann: get plan")
+  result = run_script("ann: get plan")
   expect result.exit_code == 1 and result.stdout == "" and logs_on_disk() == before
   result.stderr
 }
@@ -1599,7 +1604,7 @@ test "whatever stops a run that mends the store, the next one finishes the job" 
         spoil("sessions.log", `"bob","token":{"counts":[2,`, `"bob","token":{"counts":[0,`)
     }
 
-    simulate(() => for _ in 0..2 { _ = run_command("run db", input: kill_all) })
+    simulate(() => for _ in 0..2 { _ = run_script(kill_all) })
     if each(true, false) { power_loss() }
     expect_scattered_is_mended()
 
@@ -1627,7 +1632,7 @@ const plan_change = """
 test "whatever fails during a run, the next one keeps every promise" with scenarios {
   with_store(() => {
     _ = play("cy: set plan basic; set price 10\nsettle")
-    told = simulate(() => run_command("run db", input: plan_change)).stdout
+    told = simulate(() => run_script(plan_change)).stdout
 
     // Nothing has been sent again yet, so this is just what each copy recovered.
     looks = copy_names[..3].map(name => "new-{name} only {name}: get plan; get price; get bill")
@@ -1651,7 +1656,7 @@ test "whatever fails as the last commits arrive, a run that ends well has saved 
     with scenarios {
   with_store(() => {
     script = "ann at east: set plan gold\nbob at west: set bill 30"
-    result = simulate(() => run_command("run db", input: script))
+    result = simulate(() => run_script(script))
 
     if each(true, false) { power_loss() }
     shown = play("show")
@@ -1664,7 +1669,7 @@ test "whatever fails as the last commits arrive, a run that ends well has saved 
 
 test "only a run that stops early leaves the next one to rewrite the logs" with scenarios {
   with_store(() => {
-    expect run_command("run db", input: "resume tv east:1").exit_code == 1
+    expect run_script("resume tv east:1").exit_code == 1
     expect io.exists("db/unfinished")
 
     _ = play("ann: set plan gold")
@@ -1678,7 +1683,7 @@ test "a log that's reached through a link is rewritten where it is" with scenari
   with_store(() => {
     io.rename("db/copy-east.log", "db/moved.log")
     file_details.make_symlink("moved.log", "db/copy-east.log")
-    expect run_command("run db", input: "ann: set plan basic\nresume tv east:2").exit_code == 1
+    expect run_script("ann: set plan basic\nresume tv east:2").exit_code == 1
 
     expect play("ann: get plan; set plan gold").contains(`plan is "basic"`)
     expect io.read_text("db/moved.log").contains("gold")
@@ -1690,7 +1695,7 @@ test "whatever fails during a merge or a resume, no device forgets what it was t
   with_store(() => {
     _ = play("phone at east: set plan gold\nwatch at west: set roaming on")
     script = "merge phone watch\nresume tv east:1"
-    told = simulate(() => run_command("run db", input: script)).stdout
+    told = simulate(() => run_script(script)).stdout
 
     power_loss()
     shown = play("phone: get plan\nwatch: get plan\ntv: get plan")
@@ -1718,7 +1723,7 @@ test "whatever fails, a refusal writes nothing, and what it showed isn't taken b
     with scenarios {
   with_store(() => {
     _ = play("{unseen_upgrade}\n{kill_all}")
-    told = simulate(() => run_command("run db", input: "{stale_sweep}\n{kill_all}")).stdout
+    told = simulate(() => run_script("{stale_sweep}\n{kill_all}")).stdout
 
     if each(true, false) { power_loss() }
     shown = play("billing at west: get plan")
@@ -1741,7 +1746,7 @@ test "what a refusal showed isn't taken back when its line in sessions.log goes 
 test "whatever fails as a number is claimed, it's never given to two people" with scenarios {
   with_store(() => {
     script = "ann at east: absent 555; set 555 ann\n{kill_all}"
-    ann_was_told = simulate(() => run_command("run db", input: script)).stdout.contains("committed")
+    ann_was_told = simulate(() => run_script(script)).stdout.contains("committed")
 
     if each(true, false) { power_loss() }
     bob_has_it = play("bob at west: absent 555; set 555 bob").contains("committed")
@@ -1757,7 +1762,7 @@ test "whatever fails as a number is claimed, it's never given to two people" wit
 test "whatever fails, a record that a list showed to be gone stays gone" with scenarios {
   with_store(() => {
     _ = play("{unseen_removal}\n{kill_all}")
-    told = simulate(() => run_command("run db", input: "ann at east: list ann/\n{kill_all}")).stdout
+    told = simulate(() => run_script("ann at east: list ann/\n{kill_all}")).stdout
 
     if each(true, false) { power_loss() }
     shown = play("ann at west: list ann/")
@@ -1776,7 +1781,7 @@ test "listing changes no copy's log" with scenarios {
 
 test "whatever fails, init makes a whole store or none" with scenarios {
   with_store(() => {
-    write_file("look", "show")
+    write_file("look", "show\n")
     check_all_or_nothing("init new east west", reads: ["run new look"])
   })
 }
@@ -1791,9 +1796,9 @@ test "two runs at once act as if one ran after the other" (first: Concurrent, se
     with scenarios {
   set_time_limit(120s)
   with_store(() => {
-    write_file("first", first.script)
-    write_file("second", second.script)
-    write_file("look", "show")
+    write_file("first", first.script + "\n")
+    write_file("second", second.script + "\n")
+    write_file("look", "show\n")
     check_concurrent("run db first", "run db second", reads: ["run db look"])
   })
 }
@@ -1801,9 +1806,9 @@ test "two runs at once act as if one ran after the other" (first: Concurrent, se
 test "of two runs that claim a number at once, just one gets it" with scenarios {
   set_time_limit(120s)
   with_store(() => {
-    write_file("first", "ann at east: absent 555; set 555 ann\n{kill_all}")
-    write_file("second", "bob at west: absent 555; set 555 bob\n{kill_all}")
-    write_file("look", "show")
+    write_file("first", "ann at east: absent 555; set 555 ann\n{kill_all}\n")
+    write_file("second", "bob at west: absent 555; set 555 bob\n{kill_all}\n")
+    write_file("look", "show\n")
     check_concurrent("run db first", "run db second", reads: ["run db look"])
 
     settled = play("settle\nshow")
@@ -1818,12 +1823,8 @@ fn run_with_pause(
   last_operation: Int = 150,
 ) -> CommandResult {
   operation = each(1..=last_operation)
-  (result, paused) = sim.pause_at_file_operation(
-    operation,
-    1m,
-    () => run_command("run db", input: script),
-    _ => meanwhile(),
-  )
+  (result, paused) =
+    sim.pause_at_file_operation(operation, 1m, () => run_script(script), _ => meanwhile())
 
   if operation == last_operation { expect paused is none }  // So no operation was left out.
   result
@@ -1836,7 +1837,7 @@ test "no commit is lost when a second folder shares the store's files" with scen
     for name in io.list_names("db") { file_details.make_hard_link("db/{name}", "twin/{name}") }
 
     first = run_with_pause("ann at east: set plan gold", () => {
-      write_file("told", run_command("run twin", input: "bob at east: set bill 30").stdout)
+      write_file("told", run_script("bob at east: set bill 30", "twin").stdout)
     })
 
     told = first.stdout + (read_file("told") else "")
@@ -1855,7 +1856,7 @@ test "a log that's a link to another is refused, and not waited for" with scenar
       file_details.make_symlink("copy-east.log", "db/copy-west.log")
     }
 
-    expect run_command("run db", input: "show")
+    expect run_script("show")
       == failure(1, `"db/copy-west.log" is already in use. Is it a link to another log?`)
   })
 }
@@ -1915,7 +1916,7 @@ test "what a run shows survives a power cut, wherever the disk failed in the run
     last_change = 70
     change = each(0..=last_change)
     main_host().edit_disk(disk => { disk.failing_changes = [change, 0] })
-    result = run_command("run db", input: plan_change)
+    result = run_script(plan_change)
     if change == last_change { expect result.exit_code == 0 }  // So no change was left out.
     main_host().edit_disk(disk => { disk.failing_changes = [] })
 
@@ -1943,7 +1944,7 @@ fn start_clock_at(time: Int, folder: Str = "db") {
 test "a wait past the end of the clock stops the run" with scenarios {
   with_store(() => {
     start_clock_at(end_of_clock - 1000)
-    expect run_command("run db", input: "wait 2s")
+    expect run_script("wait 2s")
       == CommandResult { ..failure(1, out_of_time), stdout: "> wait 2s\n" }
   })
 }
@@ -1953,7 +1954,7 @@ test "the clock's last millisecond can be used, by a session that needn't wait" 
     start_clock_at(end_of_clock - 1000)
     expect play("wait 999ms\nann: get plan")
       .ends_with("{end_of_clock}ms  plan is deleted, from east:1\n")
-    expect run_command("run db", input: "wait 1s\nann: get plan")
+    expect run_script("wait 1s\nann: get plan")
       == CommandResult { ..failure(1, out_of_time), stdout: "> wait 1s\n> ann: get plan\n" }
   })
 }
@@ -1961,11 +1962,11 @@ test "the clock's last millisecond can be used, by a session that needn't wait" 
 test "a commit that can't arrive before the clock ends is kept, and stops each run" with scenarios {
   with_store(() => {
     start_clock_at(end_of_clock - 100)
-    result = run_command("run db", input: "ann: set plan gold")
+    result = run_script("ann: set plan gold")
     expect result == CommandResult { ..failure(1, out_of_time), stdout: result.stdout }
     expect result.stdout.contains("committed as east:2")
 
-    expect run_command("run db", input: "show") == failure(1, out_of_time)
+    expect run_script("show") == failure(1, out_of_time)
     expect io.read_text("db/copy-east.log").contains("gold")
   })
 }

@@ -20,6 +20,7 @@ tail -n 1 out | grep -qF 'plan is "2000", from east:2001'
   seq -f 'set key%g value;' 100000 | tr '\n' ' '
   printf 'set large '
   head -c 10000000 /dev/zero | tr '\0' x
+  echo
 } | "$PROGRAM" run db > out
 echo 'ann only east: get key100000; get large' | "$PROGRAM" run db > out
 grep -qF 'key100000 is "value", from west:1' out
