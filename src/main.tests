@@ -1245,6 +1245,18 @@ test "a script with a mistake changes nothing" with scenarios {
   })
 }
 
+fn cut_short(line: Int) -> CommandResult {
+  failure(2, "line {line} may have been cut short. If it's whole, end it with a newline")
+}
+
+test "a script whose last value is cut short commits nothing" with scenarios {
+  with_store(() => {
+    expect run_command("run db", input: "ann: set plan basic\nann: set plan gold; set bill 3")
+      == cut_short(2)
+    expect logs_on_disk().all((_, log) => log.is_empty())
+  })
+}
+
 test "a script or a store that can't be read is reported" with scenarios {
   with_store(() => {
     expect run_command("run db missing") == failure(2, `"missing": no such file or folder`)
