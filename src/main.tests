@@ -1257,6 +1257,38 @@ test "a script whose last value is cut short commits nothing" with scenarios {
   })
 }
 
+test "wherever a script is cut, either just whole lines run or nothing does" with scenarios {
+  lines: List<Text> = [
+    "ann at east: set plan gold; set bill 30\n",
+    "\n",
+    "# a comment\n",
+    "wait 25ms\r\n",
+    "bob: set \"home zone\" \"Café 😀\"; delete plans  # why\n",
+    "merge ann bobby\n",
+  ]
+  whole = lines.join("")
+  cut = whole.bytes[..each(0..=whole.size)]
+  whole_lines = lines[..cut.count(byte => byte == '\n')]
+
+  with_store(() => {
+    write_file("script", cut)
+    before = contents_of("db")
+    result = if each(true, false) {
+      run_command("run db script")
+    } else {
+      run_command("run db", input: cut)
+    }
+
+    if cut.size == whole_lines.sum(line => line.size) {
+      steps =
+        whole_lines.map(line => Text(line.trim())).filter(step => step != "" and step[0] != '#')
+      expect result.exit_code == 0 and steps_in(result.stdout) == steps.join("\n")
+    } else {
+      expect result == cut_short(whole_lines.size + 1) and contents_of("db") == before
+    }
+  })
+}
+
 test "a script or a store that can't be read is reported" with scenarios {
   with_store(() => {
     expect run_command("run db missing") == failure(2, `"missing": no such file or folder`)
