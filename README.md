@@ -40,6 +40,9 @@ script, none of which is then run.
 Each line is a step, and `#` begins a comment, unless it's inside a key or a value. Times, such as
 `50ms` or `2s`, are simulated.
 
+A script that isn't empty has to end with a newline, or none of it is run, since its last line may have
+been cut short. **A script that's cut between lines can't be noticed,** and the lines that are left are run.
+
 | Step | What it does |
 |-|-|
 | `ann: get plan; set bill 30; delete offer` | Runs a transaction for the session ann, on any copy that has caught up with it |
@@ -272,4 +275,5 @@ commits were made. If a check fails, the run stops. The proofs rely on these che
 - That a run loses no commit and spoils no store when its folder is replaced or its logs are linked.
 - That making and using a store leaves your own files alone.
 - That a sound store always opens, and that a sound copy always restarts.
+- That a script which is cut within a line isn't run.
 - Reading scripts and logs, and the transcript's wording, which includes a list's count and lines.

@@ -54,8 +54,15 @@ fn run(folder: Path, script_path: Path?) -> u8 {
 }
 
 fn read_script(path: Path?) -> Text {
-  reader = io.reader_or_stdin(path)
-  reader.read_all().into_text() else fail error.other("the script isn't UTF-8")
+  bytes = io.reader_or_stdin(path).read_all()
+
+  // This comes first, since a cut can also spoil a character or leave a mistake in its line.
+  if bytes.last() is some(last) and last != '\n' {
+    line = bytes.count(byte => byte == '\n') + 1
+    fail error.other("line {line} may have been cut short. If it's whole, end it with a newline")
+  }
+
+  bytes.into_text() else fail error.other("the script isn't UTF-8")
 }
 
 fn main() -> u8 {
