@@ -25,6 +25,13 @@ const bad_input: u8 = 2
 // Runs take turns by the store's lock. None waits long for a log, which it might hold itself.
 claim before io.open_appender(wait: limit) { limit <= 1m }
 
+// No transaction runs until all that was printed of the one before has been written, or once any of
+// the transcript is known to be lost.
+claim before store.Store.execute(_, _, _, _) {
+  Stdout.flush never returned :failed(_)
+    and after store.Store.execute returned _ { Stdout.flush returned :done }
+}
+
 // A commit or a token only takes effect through the method that logs it, or as a log is read.
 claim never uses replica.Replica.apply except [node.Node.apply, node.recover]
 claim never uses sessions.Tokens.add except [sessions.Sessions.record, sessions.recover]
