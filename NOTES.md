@@ -32,6 +32,7 @@
     prerequisites.
 16. Making and using a store never changes or removes anything of mine that was in its folder. If `init`
     refuses a folder for what's in it, that folder is left as it was.
+17. At most one transaction is committed after the transcript has been lost.
 
 ## Other rules
 - One process runs all the copies, each with a file of its own, on a simulated network and clock. So a

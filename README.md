@@ -32,8 +32,12 @@ with two devices, a commit that's held back and two killed copies:
     tmp/main run tmp/db examples/plan-change.txt
 
 The exit code is 0 if the script ran, even if a session was declined or refused. It's 1 if the store can't be
-used, refuses a token or needs a time beyond the end of its clock, and 2 for a bad command line or
-script, none of which is then run.
+used, refuses a token or needs a time beyond the end of its clock, or if the transcript can't be written.
+It's 2 for a bad command line or script, none of which is then run.
+
+Once any of the transcript can't be written, as on a full disk, no further step begins. The message says
+why, and gives the line of the last step that ran, if any did. That step may have committed. A slow reader
+just makes the run wait, and a closed pipe ends it quietly, with 141.
 
 ## Scripts
 

@@ -1,4 +1,5 @@
 // Plays a script against a store, on a simulated clock, and prints the transcript.
+import system { FsError }
 import ./commit { Time, time_after }
 import ./explain
 import ./mending { Loss }
@@ -11,32 +12,64 @@ import ./transaction { Outcome }
 
 const time_digits = 6
 
-unique type Engine { store: Store, network: Network, now: Time }
+// `last_line` is the script's line for the latest step to begin.
+unique type Engine { store: Store, network: Network, now: Time, last_line: Int? = none }
 
-pub fn play(take opened: Store, lines: [Line]) {
+// Returns a message for each thing that went wrong. A full disk may take both the transcript and a
+// log, and one mustn't hide the other.
+pub fn play(take opened: Store, lines: [Line]) -> List<LogLine> {
   var engine = Engine { now: opened.latest_time(), store: opened, network: Network() }
-  for repair in engine.store.repairs {
-    size = repair.torn_bytes.with_noun("byte", "bytes")
-    engine.say("dropped an unfinished record of {size} from {repair.file}")
+  var problems = List<LogLine>(), is_sound = true
+  lost = engine.take_steps(lines) catch e {
+    problems.push("{e}")
+    is_sound = false
+    flush_transcript()
   }
 
-  if engine.store.mended is some(losses) { engine.report_mending(losses) }
+  if lost is some(reason) {
+    problems.push(explain.lost_transcript(reason, engine.last_line))
+  }
+
+  if is_sound {
+    engine.finish() catch e { problems.push("{e}") }
+  }
+
+  problems
+}
+
+// Writes all that has been printed. If any of it was lost, returns why.
+fn flush_transcript() -> FsError? {
+  if Stdout.flush() is :failed(reason) { reason } else { none }
+}
+
+// Stops if any of the transcript is lost, and returns why it was.
+fn Engine.take_steps(edit self, lines: [Line]) -> FsError? {
+  @begin()
+  for line in lines {
+    // This also means that if the run is killed, its transcript shows how far it got.
+    if flush_transcript() is some(reason) { return reason }
+
+    @last_line = line.number
+    Console.print("> {line.source}")
+    @take_step(line.step)
+    @advance_to(@now)  // A link may have no delay.
+  }
+
+  flush_transcript()
+}
+
+fn Engine.begin(edit self) {
+  for repair in @store.repairs {
+    size = repair.torn_bytes.with_noun("byte", "bytes")
+    @say("dropped an unfinished record of {size} from {repair.file}")
+  }
+
+  if @store.mended is some(losses) { @report_mending(losses) }
 
   // The last run may have failed, or ended with a copy down or cut off.
-  for from in 0..engine.copy_count() {
-    for to in 0..engine.copy_count() { engine.send_missing(from, to) }
+  for from in 0..@copy_count() {
+    for to in 0..@copy_count() { @send_missing(from, to) }
   }
-
-  for line in lines {
-    Console.print("> {line.source}")
-    engine.take_step(line.step)
-    engine.advance_to(engine.now)  // A link may have no delay.
-
-    // If this run is killed, its transcript shows how far it got. Lost output is reported at exit.
-    _ = Stdout.flush()
-  }
-
-  engine.finish()
 }
 
 // Saves all that's on its way, as `settle` would, but prints nothing.

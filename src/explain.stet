@@ -1,5 +1,6 @@
 // The transcript's longer explanations.
 import json
+import system
 import ./commit { Stamp, Value }
 import ./copies { Copies }
 import ./node { Node }
@@ -37,6 +38,15 @@ fn order_tried(placement: Placement, copy_count: Size) -> List<CopyIndex> {
     :prefer(first) => every_copy.sorted_by(index => index != first)
     :only(index) => [index]
   }
+}
+
+pub fn lost_transcript(reason: system.FsError, last_line: Int?) -> LogLine {
+  progress: LogLine = match last_line {
+    some(number) => "The last step that ran is at line {number}"
+    none => "No step was run"
+  }
+
+  "the transcript can't be written: {reason}. {progress}"
 }
 
 pub fn commit_count(count: Size) -> Text { count.with_noun("commit", "commits") }

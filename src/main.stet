@@ -53,11 +53,13 @@ fn run(folder: Path, script_path: Path?) -> u8 {
     return io.report(bad_input, "neverold: line {e.line}, column {e.column}: {message}")
   }
 
-  engine.play(store.open(folder, copies), lines) catch e {
-    return io.report(store_failed, "neverold: {e}")
+  opened = store.open(folder, copies) catch e { return io.report(store_failed, "neverold: {e}") }
+  var exit_code: u8 = 0
+  for problem in engine.play(opened, lines) {
+    exit_code = io.report(store_failed, "neverold: {problem}")
   }
 
-  0
+  exit_code
 }
 
 fn read_script(path: Path?) -> Text {

@@ -28,7 +28,7 @@ pub type Step =
 // The words that begin a step other than a transaction. No session may have one as its name.
 type Keyword = merge | resume | delay | cut | heal | kill | restart | wait | settle | show
 
-pub data Line { source: Str, step: Step }
+pub data Line { number: Int, source: Str, step: Step }
 
 pub data Mistake { line: Int, column: Int, message: Text }
 
@@ -46,7 +46,7 @@ pub fn parse(text: Str, copies: Copies) -> List<Line> {
       fail Mistake { line: index + 1, column: e.column, message: e.message }
     }
 
-    lines.push(Line { source: source.trim(), step })
+    lines.push(Line { number: index + 1, source: source.trim(), step })
   }
 
   lines
