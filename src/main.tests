@@ -440,6 +440,34 @@ test "a token with a commit that was never made stops the run" with scenarios {
   })
 }
 
+test "what was on its way when a token was refused still arrives" with scenarios {
+  with_store(() => {
+    result = run_script("ann: set plan basic\nresume tv east:9\nbob: set bill 10")
+    message = "that token has the commit east:9, which this store has never made"
+    expect result == CommandResult { ..failure(1, message), stdout: result.stdout }
+    expect result.stdout.ends_with("north gets it at 101ms\n> resume tv east:9\n")
+
+    expect_transcript("""
+      > ann only west wait 0ms: get plan; get bill
+           2ms  ann has seen east:1
+           2ms  west has caught up with ann, and serves it
+           2ms  plan is "basic", from east:1
+           2ms  bill is not set
+      """)
+  })
+}
+
+test "the run after a refused token needs no spare room" with scenarios {
+  with_store(() => {
+    _ = play("ann: set plan gold; set note {"x".repeat(3000)}")
+    main_host().edit_disk(disk => { disk.max_file_size = 1000 })
+    before = play("ann: get plan")
+
+    expect run_script("resume tv east:999999").exit_code == 1
+    expect play("ann: get plan") == before
+  })
+}
+
 test "a check is sent to a copy that has the record's last write, and counts as a read"
     with scenarios {
   with_store(() => {
