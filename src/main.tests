@@ -1527,6 +1527,9 @@ test "a commit that was made after a line was dropped is still only sent again" 
 
 const copy_names: List<Text> = ["east", "west", "north", "south", "hub"]
 
+// However a run stopped, the next one has no reason to copy the logs unless a file failed.
+fn expect_no_room_needed() { expect not io.exists("db/unfinished") }
+
 // Runs a script, and checks its transcript and the logs that it leaves against the model. Returns
 // how many of its steps were reached.
 fn check_script(edit model: Model, script: Str) -> Size {
@@ -1541,6 +1544,7 @@ fn check_script(edit model: Model, script: Str) -> Size {
     expect result.exit_code == 0 and result.stderr == "" and steps + "\n" == script
   }
 
+  expect_no_room_needed()
   for name in model.copy_names {
     log = io.read_text("db/copy-{name}.log")
     expect Set.of(log.lines().map(line => spoiling.id_on(line, model.copy_names)))
@@ -2083,6 +2087,7 @@ test "a late run is like an early one, until the first step that needs a time be
     late_start = end_of_clock - rng.below(each(3, 110, 700))
     start_clock_at(late_start)
     late = run_command("run db", input: script)
+    expect_no_room_needed()
 
     // Each part is a step and then the time at its end.
     var expected = ""
@@ -2162,6 +2167,7 @@ test "wherever the transcript is lost, no further step begins, and the run says 
   Stdout.room = expected.size - 1 - rng.below(parts[step_count].size)
 
   expect run("db", "script") == 1 and Stdout.printed == expected
+  expect_no_room_needed()
   progress = if step_count == 0 {
     "No step was run"
   } else {

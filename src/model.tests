@@ -63,7 +63,7 @@ pub fn Model.check_run(edit self, transcript: Str) {
   }
 
   @finish_step()
-  if @refused is none { @end_run() }
+  @end_run()
 }
 
 pub fn Model.commits_on(self, name: Str) -> Set<Text> { @applied[name] }
