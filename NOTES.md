@@ -28,8 +28,8 @@
 13. A list shows just those records under the prefix to which a `get` in its place would give a value,
     each once and in order.
 14. Listing changes no record, and a transaction that only lists makes no commit.
-15. When a script ends, each commit that was on its way is saved on its copy, unless that copy lacks its
-    prerequisites.
+15. When a script ends, or stops at a refused token, each commit that was on its way is saved on its copy,
+    unless that copy lacks its prerequisites.
 16. Making and using a store never changes or removes anything of mine that was in its folder. If `init`
     refuses a folder for what's in it, that folder is left as it was.
 17. At most one transaction is committed after the transcript has been lost.
@@ -74,8 +74,9 @@
 - Each log has to be a file of its own. A run stops if a log changes while the store is being opened,
   or if something else holds its lock for 5 s, as happens when it's a link to another log.
 - A commit that was saved just before a crash counts as its session's, though it was never reported.
-- After a run that failed or was killed, the next one first copies each log, so it needs as much free
-  space as the largest takes.
+- After a run that was killed, or in which one of the store's files failed, the next one first copies each
+  log, so it needs as much free space as the largest takes.
+- If several things go wrong in one run, such as a log and the transcript, each gets a line on standard error.
 - Opening a store *mends* it if a copy's log lacks commits of its own that another copy has, or if a
   bad last line is dropped from sessions.log. Every copy then gets every commit that any has, on disk,
   before the first step and in no simulated time.

@@ -67,6 +67,9 @@ When the script ends, all that's on its way arrives and is saved, as in `settle`
 printed. A copy that's down or cut off still gets nothing, and a commit that's still held back isn't
 applied. The next run sends those again, as it does any that a run leaves when it's killed or fails.
 
+A run that stops at a refused token, at the end of the clock or for a lost transcript leaves the store as if
+its script had ended there. So what's on its way arrives, and the next run needs no spare room.
+
 Names of copies and sessions are made of a to z, digits, `-` and `_`. A key or a value is one word of
 ASCII, or any text as a JSON string, as in `set plan "Gold Plus"`. An escape for half a surrogate pair
 is a mistake.
@@ -157,8 +160,9 @@ store's too. `init` refuses a folder that has anything with one of those, or tha
 plain, empty file where a log would go. It then exits with 1, and leaves the folder as it was. An `init`
 that was interrupted can be run again.
 
-The empty file `unfinished` means that a run is going on, or that the last one stopped early. Leave it
-there. It tells the next run to copy each log, which makes sure that all of it is on the disk.
+The empty file `unfinished` means that a run is going on, or that the last one was killed or couldn't use
+one of these files. Leave it there. It tells the next run to copy each log, which makes sure that all of it
+is on the disk.
 
 ## When a log is spoiled
 

@@ -1,12 +1,12 @@
 // Plays a script against a store, on a simulated clock, and prints the transcript.
 import system { FsError }
-import ./commit { Time, time_after }
+import ./commit { OutOfTime, Time, time_after }
 import ./explain
 import ./mending { Loss }
 import ./network { Link, Message, Network }
 import ./routing
 import ./script { Line, Request, Step }
-import ./store { Store }
+import ./store { ForeignToken, Store }
 import ./token { CommitId, CopyIndex, Token }
 import ./transaction { Outcome }
 
@@ -22,7 +22,10 @@ pub fn play(take opened: Store, lines: [Line]) -> List<LogLine> {
   var problems = List<LogLine>(), is_sound = true
   lost = engine.take_steps(lines) catch e {
     problems.push("{e}")
-    is_sound = false
+
+    // These leave no file half changed, so the run ends as if its script had. After any other, a
+    // record may read back that isn't on the disk, and the next run has to copy the logs.
+    is_sound = e is ForeignToken(_) | OutOfTime(_)
     flush_transcript()
   }
 

@@ -1744,9 +1744,15 @@ test "whatever fails as the last commits arrive, a run that ends well has saved 
   })
 }
 
-test "only a run that stops early leaves the next one to rewrite the logs" with scenarios {
+fn run_on_full_disk(script: Str) {
+  main_host().edit_disk(disk => { disk.max_file_size = 10 })
+  expect run_script(script).exit_code == 1
+  main_host().edit_disk(disk => { disk.max_file_size = 1 << 30 })
+}
+
+test "only a run whose files fail leaves the next one to rewrite the logs" with scenarios {
   with_store(() => {
-    expect run_script("resume tv east:1").exit_code == 1
+    run_on_full_disk("ann: set plan basic")
     expect io.exists("db/unfinished")
 
     _ = play("ann: set plan gold")
@@ -1760,7 +1766,8 @@ test "a log that's reached through a link is rewritten where it is" with scenari
   with_store(() => {
     io.rename("db/copy-east.log", "db/moved.log")
     file_details.make_symlink("moved.log", "db/copy-east.log")
-    expect run_script("ann: set plan basic\nresume tv east:2").exit_code == 1
+    _ = play("ann: set plan basic")
+    run_on_full_disk("ann: set plan free")
 
     expect play("ann: get plan; set plan gold").contains(`plan is "basic"`)
     expect io.read_text("db/moved.log").contains("gold")
@@ -2002,6 +2009,32 @@ test "what a run shows survives a power cut, wherever the disk failed in the run
     before = play(look)
     power_loss()
     expect play(look) == before
+  })
+}
+
+test "wherever the disk fails before or after a refused token, the next run is told to recover"
+    with scenarios {
+  set_time_limit(120s)
+  with_store(() => {
+    // Two changes in a row fail, so the first can't be undone.
+    last_change = 40
+    change = each(0..=last_change)
+    main_host().edit_disk(disk => { disk.failing_changes = [change, 0] })
+    result = run_script("ann: set plan gold\nresume tv east:9")
+    main_host().edit_disk(disk => { disk.failing_changes = [] })
+
+    // A failure after the refusal doesn't hide it.
+    was_refused = result.stderr.starts_with("neverold: that token has the commit east:9,")
+    expect result.exit_code == 1 and was_refused == result.stdout.contains("> resume")
+    is_only_refused = was_refused and result.stderr.count("\n") == 1
+    if change == last_change { expect is_only_refused }  // So no change was left out.
+    if is_only_refused { expect play("show").count("has east:1") == 3 }
+    if result.stderr.contains(".log") { expect io.exists("db/unfinished") }
+
+    _ = play("")
+    before = play("show")
+    power_loss()
+    expect play("show") == before
   })
 }
 

@@ -4,7 +4,7 @@
 // - `sessions.log`: a session's token, each time that it changed.
 // - `forgotten`: one record, of the commits made before sessions.log last lost a line, if it has.
 //
-// The empty file `unfinished` is there from the start of a run until it ends well. It needn't
+// The empty file `unfinished` is there from the start of a run until `close`. It needn't
 // survive a power cut, since after one, all that reads back is on the disk.
 //
 // The empty file `mending` is there while the copies are being brought up to date. It does survive
@@ -471,7 +471,7 @@ fn rewrite_logs(folder: Path, lock: io.Lock, copies: Copies) {
   }
 }
 
-// Ends a run in which nothing failed. If `unfinished` can't be removed, that only costs the next
+// Ends a run in which no file failed. If `unfinished` can't be removed, that only costs the next
 // run a rewrite of the logs.
 pub fn Store.close(take self) {
   {
