@@ -242,6 +242,8 @@ go by the commits' times, in one order that every copy shares.
   kept its token from being saved.
 - **Mending gives every copy every commit.** A store is always mended once a bad last line is found in
   `sessions.log`, and that line is only cut off afterward.
+- **No transaction runs once the transcript is found to be lost.** What has been printed is written out
+  and checked between any two transactions.
 
 ## Where the proofs stop
 
@@ -252,8 +254,8 @@ go by the commits' times, in one order that every copy shares.
 - **At the engine,** which plays the script. It's proved never to run a transaction on a copy that's
   behind or lacks a checked record's last write, and to get a store with the copies that the script was
   read for. That it passes on each step as written, asks no more of a copy than that, makes the choice
-  again after each arrival, adds nothing to a token for a wait, sends every commit, keeps the clock and
-  prints what the store returned is only tested.
+  again after each arrival, adds nothing to a token for a wait, sends every commit, delivers the last
+  ones, keeps the clock and prints what the store returned is only tested.
 - **At a step that doesn't finish.** The claims don't rule out a panic, an endless loop, or a step that
   stops the run with a needless error.
 
@@ -283,5 +285,7 @@ commits were made. If a check fails, the run stops. The proofs rely on these che
 - That a run loses no commit and spoils no store when its folder is replaced or its logs are linked.
 - That making and using a store leaves your own files alone.
 - That a sound store always opens, and that a sound copy always restarts.
+- That no other kind of step begins once the transcript is lost, and what the run then says. That a run
+  which stops at a refused token leaves the next one nothing to recover.
 - That a script which is cut within a line isn't run.
 - Reading scripts and logs, and the transcript's wording, which includes a list's count and lines.

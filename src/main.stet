@@ -25,8 +25,7 @@ const bad_input: u8 = 2
 // Runs take turns by the store's lock. None waits long for a log, which it might hold itself.
 claim before io.open_appender(wait: limit) { limit <= 1m }
 
-// No transaction runs until all that was printed of the one before has been written, or once any of
-// the transcript is known to be lost.
+// Output is written and checked between any two transactions, and none runs once some is lost.
 claim before store.Store.execute(_, _, _, _) {
   Stdout.flush never returned :failed(_)
     and after store.Store.execute returned _ { Stdout.flush returned :done }
