@@ -1426,7 +1426,7 @@ test "the store stays shut if no copy has a commit that a session saw" with scen
   with_store(() => {
     _ = play("{unseen_upgrade}\n{kill_all}")
     spoil("copy-east.log", "gold", "gxld")
-    expect refusal().contains("has lost the commit east:2, which ann has seen")
+    expect expect_store_shut().contains("has lost the commit east:2, which ann has seen")
   })
 }
 
@@ -1437,7 +1437,7 @@ test "the store stays shut if two copies disagree on a commit that its origin lo
     expect run_script(gold_everywhere.replace("gold", "free"), "other").exit_code == 0
     io.copy_file("other/copy-north.log", "db/copy-north.log")
     spoil("copy-east.log", "gold", "gxld")
-    expect refusal().contains("the logs of west and north disagree on the commit east:2")
+    expect expect_store_shut().contains("the logs of west and north disagree on the commit east:2")
   })
 }
 
@@ -1447,11 +1447,11 @@ test "a log that's missing or bad before its last line shuts the store, until it
     _ = play(scattered)
     if each(true, false) {
       remove_file("db/copy-east.log")
-      expect refusal().contains(`"db/copy-east.log": no such file`)
+      expect expect_store_shut().contains(`"db/copy-east.log": no such file`)
       write_file("db/copy-east.log", "")
     } else {
       spoil("copy-east.log", "half", "hxlf")
-      expect refusal().contains(`"db/copy-east.log" is damaged at line 2`)
+      expect expect_store_shut().contains(`"db/copy-east.log" is damaged at line 2`)
       write_file("db/copy-east.log", io.read_text("db/copy-east.log").lines()[0] + "\n")
     }
 
@@ -1583,7 +1583,7 @@ fn logs_on_disk() -> Map<Text, List<u8>> {
 }
 
 // Expects the store to stay shut, with its logs as they were, and returns the message.
-fn refusal() -> Text {
+fn expect_store_shut() -> Text {
   before = logs_on_disk()
   result = run_script("ann: get plan")
   expect result.exit_code == 1 and result.stdout == "" and logs_on_disk() == before
@@ -1609,7 +1609,7 @@ fn spoil_copies(edit model: Model, names: [Text], edit rng: random.Rng) {
   if gone.is_empty() {
     model = damaged
   } else {
-    message = refusal()
+    message = expect_store_shut()
     expect gone.any(id => message.contains("the commit {id},"))
     for path, log in backup { write_file(path, log) }
   }
@@ -1990,19 +1990,29 @@ test "whenever a store is replaced as it's recovered or mended, the new one gets
   })
 }
 
+// Runs a script once for each of its changes to the disk, with that change and the next one
+// failing, so that the first can't be undone. `last_change` has to be beyond them all, which is
+// checked by expecting that run to pass `is_undisturbed`.
+fn run_as_disk_fails(
+  script: Str,
+  last_change: Int,
+  is_undisturbed: fn(CommandResult) -> Bool,
+) -> CommandResult {
+  change = each(0..=last_change)
+  main_host().edit_disk(disk => { disk.failing_changes = [change, 0] })
+  result = run_script(script)
+  main_host().edit_disk(disk => { disk.failing_changes = [] })
+
+  if change == last_change { expect is_undisturbed(result) }
+  result
+}
+
 test "what a run shows survives a power cut, wherever the disk failed in the run before"
     with scenarios {
   set_time_limit(120s)
   with_store(() => {
     _ = play("cy: set plan basic; set price 10\nsettle")
-
-    // Two changes in a row fail, so the first can't be undone.
-    last_change = 70
-    change = each(0..=last_change)
-    main_host().edit_disk(disk => { disk.failing_changes = [change, 0] })
-    result = run_script(plan_change)
-    if change == last_change { expect result.exit_code == 0 }  // So no change was left out.
-    main_host().edit_disk(disk => { disk.failing_changes = [] })
+    _ = run_as_disk_fails(plan_change, 70, result => result.exit_code == 0)
 
     look = "settle\nbob: get plan; get bill\nshow"
     _ = play(look)
@@ -2012,23 +2022,23 @@ test "what a run shows survives a power cut, wherever the disk failed in the run
   })
 }
 
+fn has_refused_token(result: CommandResult) -> Bool {
+  result.stderr.starts_with("neverold: that token has the commit east:9,")
+}
+
+fn has_only_refused_token(result: CommandResult) -> Bool {
+  has_refused_token(result) and result.stderr.count("\n") == 1
+}
+
 test "wherever the disk fails before or after a refused token, the next run is told to recover"
     with scenarios {
   set_time_limit(120s)
   with_store(() => {
-    // Two changes in a row fail, so the first can't be undone.
-    last_change = 40
-    change = each(0..=last_change)
-    main_host().edit_disk(disk => { disk.failing_changes = [change, 0] })
-    result = run_script("ann: set plan gold\nresume tv east:9")
-    main_host().edit_disk(disk => { disk.failing_changes = [] })
+    result = run_as_disk_fails("ann: set plan gold\nresume tv east:9", 40, has_only_refused_token)
 
-    // A failure after the refusal doesn't hide it.
-    was_refused = result.stderr.starts_with("neverold: that token has the commit east:9,")
-    expect result.exit_code == 1 and was_refused == result.stdout.contains("> resume")
-    is_only_refused = was_refused and result.stderr.count("\n") == 1
-    if change == last_change { expect is_only_refused }  // So no change was left out.
-    if is_only_refused { expect play("show").count("has east:1") == 3 }
+    // A failure after the refused token doesn't hide it.
+    expect result.exit_code == 1 and has_refused_token(result) == result.stdout.contains("> resume")
+    if has_only_refused_token(result) { expect play("show").count("has east:1") == 3 }
     if result.stderr.contains(".log") { expect io.exists("db/unfinished") }
 
     _ = play("")
@@ -2104,6 +2114,12 @@ fn shifted(transcript: Str, shift: Int) -> (Text, Bool) {
 // This step does nothing but print the time.
 const probe = "resume probe nothing"
 
+// Like `parts_of`, but joins each step to the probe after it, which shows the time at its end.
+fn probed_parts_of(transcript: Str) -> List<Text> {
+  parts = parts_of(transcript)
+  parts[..1] + parts[1..].chunks(2).map(step_and_probe => step_and_probe.join(""))
+}
+
 test "a late run is like an early one, until the first step that needs a time beyond the clock" (
   seed: u32,
 ) with scenarios {
@@ -2122,9 +2138,8 @@ test "a late run is like an early one, until the first step that needs a time be
     late = run_command("run db", input: script)
     expect_no_room_needed()
 
-    // Each part is a step and then the time at its end.
     var expected = ""
-    for part in parts_of(early.stdout) {
+    for part in probed_parts_of(early.stdout) {
       (text, fits) = shifted(part, late_start - start)
       if not fits {
         expect late == CommandResult { ..failure(1, out_of_time), stdout: late.stdout }
@@ -2140,11 +2155,11 @@ test "a late run is like an early one, until the first step that needs a time be
   })
 }
 
-// Cuts a transcript before each step that isn't the probe.
+// Cuts a transcript before each step. The first part is what comes before any, and may be empty.
 fn parts_of(transcript: Str) -> List<Text> {
   var parts: List<Text> = [""]
   for line in transcript.lines() {
-    if line.starts_with(">") and line != "> {probe}" { parts.push("") }
+    if line.starts_with(">") { parts.push("") }
     parts[parts.size - 1].add("{line}\n")
   }
 
