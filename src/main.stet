@@ -73,7 +73,7 @@ fn read_script(path: Path?) -> Text {
   bytes.into_text() else fail error.other("the script isn't UTF-8")
 }
 
-fn main() -> u8 {
+pub fn main() -> u8 {
   command = cli.read<Command>("neverold") catch e { return cli.report(e) }
   match command {
     :init(folder, names) => init(folder.path(), names)

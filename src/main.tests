@@ -3,54 +3,18 @@ import file_details
 import file_trees
 import io
 import random
-import sim
+import system { FakeDisk, FakeLog }
 import server/scenarios {
   CommandResult, check_all_or_nothing, check_concurrent, main_host, power_loss, read_file,
-  read_file_bytes, remove_file, run_command, start_command, wait, write_file,
+  remove_file, run_command, start_command, wait, write_file,
 }
-import system { FakeDisk, FakeLog }
 import ./log_file
 import ./model { Model }
 import ./spoiling
-
-// Runs a test on a machine that has a new store in the folder db.
-fn with_store(scene: fn()) {
-  scenarios.run(main, autostart: false, () => {
-    expect run_command("init db east west north") == CommandResult {}
-    scene()
-  })
-}
-
-fn failure(exit_code: Int, message: Str) -> CommandResult {
-  CommandResult { exit_code, stderr: "neverold: {message}\n" }
-}
-
-// Adds the newline that ends a script's last line, if it has any, and runs it.
-fn run_script(script: Str, folder: Str = "db") -> CommandResult {
-  run_command("run {folder}", input: if script.is_empty() { "" } else { "{script}\n" })
-}
-
-// The same, for a script that has to end well. Returns its transcript.
-fn play(script: Str) -> Text {
-  result = run_script(script)
-  expect result.exit_code == 0 and result.stderr == ""
-  result.stdout
-}
-
-// A script that ends with this loses all that's on its way, so the next run finds copies behind.
-const kill_all = "kill east\nkill west\nkill north"
-
-fn steps_in(transcript: Str) -> Text {
-  transcript.lines().filter_map(line => line.strip_prefix("> ")).join("\n")
-}
-
-// Runs the steps that a transcript shows, and expects just that transcript.
-fn expect_transcript(expected: Str) { expect play(steps_in(expected)) == expected + "\n" }
-
-// The same, but the steps in `setup` come first in that run, and what they print is passed over.
-fn expect_transcript_after(setup: Str, expected: Str) {
-  (_, rest) = play("{setup}\nwait 0ms\n{steps_in(expected)}").cut_text("> wait 0ms\n")
-  expect rest == expected + "\n"
+import ./end_to_end/harness {
+  contents_of, copy_names, expect_no_room_needed, expect_store_shut, expect_transcript,
+  expect_transcript_after, failure, kill_all, logs_on_disk, parts_of, play, run_script,
+  run_with_pause, spoil, steps_in, with_machine, with_store,
 }
 
 test "init makes an empty log for each copy" with scenarios {
@@ -139,13 +103,9 @@ fn put(kind: Belonging, path: Path) {
   }
 }
 
-fn contents_of(folder: Path) -> Map<Text, io.Stat> {
-  Map.of(io.walk(folder, _ => true), entry => (entry.name, entry.stat))
-}
-
 test "whatever I have in a folder, making and using a store there leaves it as it was"
     with scenarios {
-  scenarios.run(main, autostart: false, () => {
+  with_machine(() => {
     name = each(store_names + ["plans", "copy-south.log"])
     kind = each(Belonging.all)
     write_file("work/blank", "")
@@ -1337,13 +1297,6 @@ test "the transcript says when an unfinished record was dropped" with scenarios 
   })
 }
 
-// Changes some text in one of the store's files, so that its line no longer matches its checksum.
-fn spoil(file: Str, text: Str, spoiled: Str) {
-  contents = read_file("db/{file}") else panic("there's no {file}")
-  expect contents.count(text) == 1
-  write_file("db/{file}", contents.replace(text, spoiled))
-}
-
 const gold_everywhere = "ann at east: set plan basic\nann at east: set plan gold\nsettle"
 
 test "a copy whose last line went bad gets its commit back, and doesn't reuse the id"
@@ -1525,11 +1478,6 @@ test "a commit that was made after a line was dropped is still only sent again" 
   })
 }
 
-const copy_names: List<Text> = ["east", "west", "north", "south", "hub"]
-
-// However a run stopped, the next one has no reason to copy the logs unless a file failed.
-fn expect_no_room_needed() { expect not io.exists("db/unfinished") }
-
 // Runs a script, and checks its transcript and the logs that it leaves against the model. Returns
 // how many of its steps were reached.
 fn check_script(edit model: Model, script: Str) -> Size {
@@ -1562,7 +1510,7 @@ fn random_ending(names: [Text], edit rng: random.Rng) -> Text {
 test "random scripts keep every rule, from one run to the next" (seed: u32) with scenarios {
   set_time_limit(120s)
   names = copy_names[..each(1, 2, 3, 5)]
-  scenarios.run(main, autostart: false, () => {
+  with_machine(() => {
     expect run_command("init db {names.join(" ")}") == CommandResult {}
     var rng = random.new(seed), model = Model(names), step_count = 0
     while step_count < 100 {
@@ -1574,20 +1522,6 @@ test "random scripts keep every rule, from one run to the next" (seed: u32) with
     model.check_run(play("settle\nshow"))
     expect model.has_converged()
   })
-}
-
-// Returns each of the store's logs, by its path.
-fn logs_on_disk() -> Map<Text, List<u8>> {
-  paths = io.list_names("db").filter(name => name.ends_with(".log")).map(name => "db/{name}")
-  Map.of(paths, path => (path, read_file_bytes(path) else panic("{path} was listed")))
-}
-
-// Expects the store to stay shut, with its logs as they were, and returns the message.
-fn expect_store_shut() -> Text {
-  before = logs_on_disk()
-  result = run_script("ann: get plan")
-  expect result.exit_code == 1 and result.stdout == "" and logs_on_disk() == before
-  result.stderr
 }
 
 // Spoils the ends of some copies' logs. If that shuts the store, a backup is put in their place.
@@ -1619,7 +1553,7 @@ test "random scripts keep every rule, however the ends of logs are spoiled betwe
     with scenarios {
   set_time_limit(120s)
   names = copy_names[..each(1, 2, 3, 5)]
-  scenarios.run(main, autostart: false, () => {
+  with_machine(() => {
     expect run_command("init db {names.join(" ")}") == CommandResult {}
     var rng = random.new(seed), model = Model(names)
     for _ in 0..8 {
@@ -1900,20 +1834,6 @@ test "of two runs that claim a number at once, just one gets it" with scenarios 
   })
 }
 
-// Pauses a run before each of its file operations in turn, and calls `meanwhile` during the pause.
-fn run_with_pause(
-  script: Str,
-  meanwhile: concurrent fn(),
-  last_operation: Int = 150,
-) -> CommandResult {
-  operation = each(1..=last_operation)
-  (result, paused) =
-    sim.pause_at_file_operation(operation, 1m, () => run_script(script), _ => meanwhile())
-
-  if operation == last_operation { expect paused is none }  // So no operation was left out.
-  result
-}
-
 test "no commit is lost when a second folder shares the store's files" with scenarios {
   set_time_limit(120s)
   with_store(() => {
@@ -2153,17 +2073,6 @@ test "a late run is like an early one, until the first step that needs a time be
 
     expect late == CommandResult { ..early, stdout: expected }
   })
-}
-
-// Cuts a transcript before each step. The first part is what comes before any, and may be empty.
-fn parts_of(transcript: Str) -> List<Text> {
-  var parts: List<Text> = [""]
-  for line in transcript.lines() {
-    if line.starts_with(">") { parts.push("") }
-    parts[parts.size - 1].add("{line}\n")
-  }
-
-  parts
 }
 
 // Standard output on a disk that has room for just so many bytes.
