@@ -102,3 +102,6 @@ pub fn expect_store_shut() -> Text {
 
 // However a run stopped, the next one has no reason to copy the logs unless a file failed.
 pub fn expect_no_room_needed() { expect not io.exists("db/unfinished") }
+
+// After this, only east has gold, and only ann has seen it.
+pub const unseen_upgrade = "ann at east: set plan basic\nsettle\nann at east: set plan gold"
