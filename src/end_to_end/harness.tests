@@ -105,3 +105,6 @@ pub fn expect_no_room_needed() { expect not io.exists("db/unfinished") }
 
 // After this, only east has gold, and only ann has seen it.
 pub const unseen_upgrade = "ann at east: set plan basic\nsettle\nann at east: set plan gold"
+
+// After this, every copy has basic and then gold.
+pub const gold_everywhere = "ann at east: set plan basic\nann at east: set plan gold\nsettle"
