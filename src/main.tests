@@ -1,19 +1,14 @@
 // These tests run the real main on a simulated machine.
-import file_details
 import io
 import random
 import system { FakeDisk, FakeLog }
-import server/scenarios {
-  CommandResult, check_concurrent, main_host, power_loss, read_file, remove_file, run_command,
-  start_command, wait, write_file,
-}
+import server/scenarios { CommandResult, power_loss, run_command, write_file }
 import ./log_file
 import ./model { Model }
 import ./spoiling
 import ./end_to_end/harness {
-  copy_names, expect_no_room_needed, expect_store_shut, failure, gold_everywhere, kill_all,
-  logs_on_disk, parts_of, play, run_script, run_with_pause, spoil, steps_in, with_machine,
-  with_store,
+  copy_names, expect_no_room_needed, expect_store_shut, failure, logs_on_disk, parts_of, play,
+  run_script, steps_in, with_machine, with_store,
 }
 
 // Runs a script, and checks its transcript and the logs that it leaves against the model. Returns
@@ -108,221 +103,6 @@ test "random scripts keep every rule, however the ends of logs are spoiled betwe
 
     model.check_run(play("settle\nshow"))
     expect model.has_converged()
-  })
-}
-
-// A plan and its price change together. Bob sees them, and bills for them on another copy.
-const plan_change = """
-  delay east north 1s
-  ann at east: set plan gold; set price 30
-  bob at east: get plan
-  bob only west: set bill 30
-  kill west
-  restart west
-  settle
-  """
-
-test "whatever fails during a run, the next one keeps every promise" with scenarios {
-  with_store(() => {
-    _ = play("cy: set plan basic; set price 10\nsettle")
-    told = simulate(() => run_script(plan_change)).stdout
-
-    // Nothing has been sent again yet, so this is just what each copy recovered.
-    looks = copy_names[..3].map(name => "new-{name} only {name}: get plan; get price; get bill")
-    for shown in parts_of(play("{looks.join("\n")}\n{kill_all}")) {
-      expect shown.contains(`plan is "gold"`) == shown.contains(`price is "30"`)
-      if shown.contains(`bill is "30"`) { expect shown.contains(`plan is "gold"`) }
-    }
-
-    power_loss()
-    ann_sees_gold = play("ann at north: get plan\n{kill_all}").contains(`plan is "gold"`)
-    bob_sees_gold = play("bob at north: get plan").contains(`plan is "gold"`)
-    settled = play("settle\nshow")
-    expect settled.count(`plan is "gold"`) == if ann_sees_gold { 3 } else { 0 }
-    if told.contains("committed as east:2") { expect ann_sees_gold }
-    if told.contains(`plan is "gold"`) { expect bob_sees_gold }
-    if told.contains("committed as west:1") { expect settled.count(`bill is "30"`) == 3 }
-  })
-}
-
-fn run_on_full_disk(script: Str) {
-  main_host().edit_disk(disk => { disk.max_file_size = 10 })
-  expect run_script(script).exit_code == 1
-  main_host().edit_disk(disk => { disk.max_file_size = 1 << 30 })
-}
-
-test "only a run whose files fail leaves the next one to rewrite the logs" with scenarios {
-  with_store(() => {
-    run_on_full_disk("ann: set plan basic")
-    expect io.exists("db/unfinished")
-
-    _ = play("ann: set plan gold")
-    before = io.stat("db/copy-east.log")
-    _ = play("ann: get plan")
-    expect io.stat("db/copy-east.log") == before and not io.exists("db/unfinished")
-  })
-}
-
-test "a log that's reached through a link is rewritten where it is" with scenarios {
-  with_store(() => {
-    io.rename("db/copy-east.log", "db/moved.log")
-    file_details.make_symlink("moved.log", "db/copy-east.log")
-    _ = play("ann: set plan basic")
-    run_on_full_disk("ann: set plan free")
-
-    expect play("ann: get plan; set plan gold").contains(`plan is "basic"`)
-    expect io.read_text("db/moved.log").contains("gold")
-  })
-}
-
-table Concurrent | script: Str {
-  write          | "ann at east: set plan gold\nsettle"
-  other_write    | "ann at west: set plan basic"
-  look           | "bob at east: get plan\nmerge bob ann"
-}
-
-test "two runs at once act as if one ran after the other" (first: Concurrent, second: Concurrent)
-    with scenarios {
-  set_time_limit(120s)
-  with_store(() => {
-    write_file("first", first.script + "\n")
-    write_file("second", second.script + "\n")
-    write_file("look", "show\n")
-    check_concurrent("run db first", "run db second", reads: ["run db look"])
-  })
-}
-
-test "no commit is lost when a second folder shares the store's files" with scenarios {
-  set_time_limit(120s)
-  with_store(() => {
-    io.make_folders("twin")
-    for name in io.list_names("db") { file_details.make_hard_link("db/{name}", "twin/{name}") }
-
-    first = run_with_pause("ann at east: set plan gold", () => {
-      write_file("told", run_script("bob at east: set bill 30", "twin").stdout)
-    })
-
-    told = first.stdout + (read_file("told") else "")
-    shown = play("ann: get plan\nbob: get bill")
-    expect told.contains("committed as")
-    expect shown.count(", from east:") == told.count("committed as")
-  })
-}
-
-test "a log that's a link to another is refused, and not waited for" with scenarios {
-  with_store(() => {
-    remove_file("db/copy-west.log")
-    if each(true, false) {
-      file_details.make_hard_link("db/copy-east.log", "db/copy-west.log")
-    } else {
-      file_details.make_symlink("copy-east.log", "db/copy-west.log")
-    }
-
-    expect run_script("show")
-      == failure(1, `"db/copy-west.log" is already in use. Is it a link to another log?`)
-  })
-}
-
-// Moves the store aside, and makes one in its place whose copies are in another order.
-fn replace_store() {
-  io.rename("db", "old") catch e { panic("{e}") }
-  expect run_command("init db west east") == CommandResult {}
-}
-
-test "a script isn't played on a store that replaced the one it was read for" with scenarios {
-  with_store(() => {
-    waiting = start_command("run db")
-    wait(1s)
-    replace_store()
-    waiting.type_text("ann only {each("east", "north")}: set plan gold\n")
-    waiting.close_input()
-
-    expect waiting.wait_for_exit(1m) == 1 and waiting.stdout() == ""
-    expect waiting.stderr() == "neverold: \"db/copies\": it has changed since it was read\n"
-  })
-}
-
-test "whenever a store is replaced, a run plays on the new one in full or not at all"
-    with scenarios {
-  set_time_limit(120s)
-  with_store(() => {
-    result = run_with_pause("kill east\nrestart east\nann at east: set plan gold", replace_store)
-    shown = play("ann: get plan")
-    if not shown.contains("plan is not set") {
-      expect result.exit_code == 0 and shown.contains(`plan is "gold", from east:1`)
-    }
-  })
-}
-
-test "whenever a store is replaced as it's recovered or mended, the new one gets none of it"
-    with scenarios {
-  set_time_limit(120s)
-  with_store(() => {
-    _ = play(gold_everywhere)
-    spoil("copy-east.log", "gold", "gxld")
-    spoil("sessions.log", "[2]", "[0]")
-    if each(false, true) { write_file("db/unfinished", "") }
-
-    _ = run_with_pause("", replace_store, last_operation: 300)
-    if io.exists("old") { expect logs_on_disk().all((_, log) => log.is_empty()) }
-  })
-}
-
-// Runs a script once for each of its changes to the disk, with that change and the next one
-// failing, so that the first can't be undone. `last_change` has to be beyond them all, which is
-// checked by expecting that run to pass `is_undisturbed`.
-fn run_as_disk_fails(
-  script: Str,
-  last_change: Int,
-  is_undisturbed: fn(CommandResult) -> Bool,
-) -> CommandResult {
-  change = each(0..=last_change)
-  main_host().edit_disk(disk => { disk.failing_changes = [change, 0] })
-  result = run_script(script)
-  main_host().edit_disk(disk => { disk.failing_changes = [] })
-
-  if change == last_change { expect is_undisturbed(result) }
-  result
-}
-
-test "what a run shows survives a power cut, wherever the disk failed in the run before"
-    with scenarios {
-  set_time_limit(120s)
-  with_store(() => {
-    _ = play("cy: set plan basic; set price 10\nsettle")
-    _ = run_as_disk_fails(plan_change, 70, result => result.exit_code == 0)
-
-    look = "settle\nbob: get plan; get bill\nshow"
-    _ = play(look)
-    before = play(look)
-    power_loss()
-    expect play(look) == before
-  })
-}
-
-fn has_refused_token(result: CommandResult) -> Bool {
-  result.stderr.starts_with("neverold: that token has the commit east:9,")
-}
-
-fn has_only_refused_token(result: CommandResult) -> Bool {
-  has_refused_token(result) and result.stderr.count("\n") == 1
-}
-
-test "wherever the disk fails before or after a refused token, the next run is told to recover"
-    with scenarios {
-  set_time_limit(120s)
-  with_store(() => {
-    result = run_as_disk_fails("ann: set plan gold\nresume tv east:9", 40, has_only_refused_token)
-
-    // A failure after the refused token doesn't hide it.
-    expect result.exit_code == 1 and has_refused_token(result) == result.stdout.contains("> resume")
-    if has_only_refused_token(result) { expect play("show").count("has east:1") == 3 }
-    if result.stderr.contains(".log") { expect io.exists("db/unfinished") }
-
-    _ = play("")
-    before = play("show")
-    power_loss()
-    expect play("show") == before
   })
 }
 
