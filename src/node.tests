@@ -1,21 +1,11 @@
 import io
 import system { FakeDisk }
-import ./commit { Stamp, Value }
+import ./commit { Value, write_plan }
 import ./log_file { Damaged }
-import ./token { CopyIndex, Token }
 
 with Fs, Disk, FileInfo, FileControl = FakeDisk.new()
 
 const copy_count = 3
-
-fn commit_of(origin: CopyIndex, number: Int, take plan: Value = :text("gold")) -> Commit {
-  Commit {
-    stamp: Stamp { id: CommitId { origin, number }, time: number },
-    session: "ann",
-    needs: Token.empty(),
-    writes: Map.of_pairs([("plan", plan)]),
-  }
-}
 
 fn new_node() -> Node {
   io.save("log", "")
@@ -25,7 +15,7 @@ fn new_node() -> Node {
 test "a copy comes back from a power cut as it was" (plans: [Value; 3]) {
   var node = new_node()
   for index, plan in plans {
-    commit = commit_of(0, index + 1, plan)
+    commit = write_plan(0, index + 1, plan: plan)
     expect node.replica.is_ready_for(commit)
     node.apply(commit)
   }
@@ -37,22 +27,27 @@ test "a copy comes back from a power cut as it was" (plans: [Value; 3]) {
 test "a commit that can't be saved isn't shown" {
   var node = new_node()
   Fs.free_bytes = 0
-  expect node.apply(commit_of(0, 1)) fails io.Error { reason: :full, .. }
+  expect node.apply(write_plan(0, 1)) fails io.Error { reason: :full, .. }
   expect node.replica.records.is_empty()
 }
 
 test "a log is damaged if it repeats a commit, skips one or has one from no copy" {
-  second = each(commit_of(0, 1), commit_of(0, 3), commit_of(copy_count, 1))
+  second = each(write_plan(0, 1), write_plan(0, 3), write_plan(copy_count, 1))
   io.save(
     "log",
-    [commit_of(0, 1), second].map(commit => log_file.line_of(json.encode(commit))).join(""),
+    [write_plan(0, 1), second].map(commit => log_file.line_of(json.encode(commit))).join(""),
   )
   expect recover("log", copy_count) fails Damaged { line: 2, .. }
 }
 
 // Two origins take turns, and each commit depends on the one before it.
 fn chain() -> List<Commit> {
-  var commits: List<Commit> = [commit_of(1, 1), commit_of(0, 1), commit_of(1, 2), commit_of(0, 2)]
+  var commits: List<Commit> = [
+    write_plan(1, 1),
+    write_plan(0, 1),
+    write_plan(1, 2),
+    write_plan(0, 2),
+  ]
   for index in 1..commits.size {
     cause = commits[index - 1].stamp.id
     commits[index].needs.include(cause)

@@ -1,14 +1,7 @@
+import ./commit { write_plan }
+
 const east = 0
 const west = 1
-
-fn write_plan(origin: CopyIndex, number: Int, time: Time, take plan: Value) -> Commit {
-  Commit {
-    stamp: Stamp { id: CommitId { origin, number }, time },
-    session: "ann",
-    needs: Token.empty(),
-    writes: Map.of_pairs([("plan", plan)]),
-  }
-}
 
 fn plan_after(commits: [Commit]) -> Value? {
   var replica = Replica.new()

@@ -1,7 +1,8 @@
 type Origin = Int where 0 <= it <= 3
 type Number = Int where 1 <= it <= 5
 
-fn token_of(ids: [(Origin, Number)]) -> Token {
+// Returns the token that has these commits.
+pub fn token_of(ids: [(Origin, Number)]) -> Token {
   var token = Token.empty()
   for (origin, number) in ids { token.include(CommitId { origin, number }) }
   token
