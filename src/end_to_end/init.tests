@@ -79,6 +79,14 @@ test "init makes no log in a folder that it refuses for another" with scenarios 
   })
 }
 
+test "if several logs are in init's way, it names sessions.log before a copy's" with scenarios {
+  with_store(() => {
+    for log in ["copy-east", "sessions"] { write_file("work/{log}.log", "notes\n") }
+    expect run_command("init work east west")
+      == failure(1, `"work/sessions.log": it already exists`)
+  })
+}
+
 const store_names: List<Text> = [
   "copies", "sessions.log", "copy-east.log", "copy-west.log", "copy-north.log", "unfinished",
   "mending", "forgotten",

@@ -161,6 +161,14 @@ test "a log that's missing or bad before its last line shuts the store, until it
   })
 }
 
+test "if several logs are missing, a copy's is named before sessions.log" with scenarios {
+  with_store(() => {
+    for log in ["copy-north", "sessions"] { remove_file("db/{log}.log") }
+    if each(false, true) { write_file("db/unfinished", "") }
+    expect expect_store_shut().contains("copy-north.log")
+  })
+}
+
 // sessions.log has lost lines
 
 // Ann has read gold, which only east has. The last line of sessions.log is all that says so.

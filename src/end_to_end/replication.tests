@@ -1,6 +1,6 @@
 // How commits reach the other copies, through delays, cuts and kills (rules 3 and 7 in NOTES.md).
 import server/scenarios
-import ./harness { expect_transcript_after, with_store }
+import ./harness { expect_transcript, expect_transcript_after, with_store }
 
 test "a copy holds back a bill until it has the plan that the bill was based on" with scenarios {
   with_store(() => {
@@ -104,4 +104,55 @@ test "show lists what each copy has, and what it holds back" with scenarios {
         """,
     )
   })
+}
+
+test "a run of cuts, heals and kills explains each, even those that do nothing" with scenarios {
+  with_store(() => expect_transcript("""
+    > cut east west
+         0ms  the link between east and west is cut, which loses 0 commits in transit
+    > cut west east
+         0ms  the link between east and west is already cut
+    > heal east north
+         0ms  the link between east and north isn't cut
+    > restart east
+         0ms  east is already up
+    > ann at east: set plan basic
+         1ms  ann has seen nothing
+         1ms  east has caught up with ann, and serves it
+         1ms  committed as east:1, which depends on nothing
+         1ms  ann's token is now east:1
+         1ms  east:1 is sent out: west is cut off, north gets it at 101ms
+    > delay east north 0ms
+    > ann at east: set plan gold
+         2ms  ann has seen east:1
+         2ms  east has caught up with ann, and serves it
+         2ms  committed as east:2, which depends on east:1
+         2ms  ann's token is now east:2
+         2ms  east:2 is sent out: west is cut off, north gets it at 2ms
+         2ms  north holds back east:2: it lacks east:1
+    > show
+         2ms  east has east:2
+         2ms    plan is "gold", from east:2
+         2ms  west has nothing
+         2ms  north has nothing
+         2ms    east:2 is held back for east:1
+    > cut north east
+         2ms  the link between east and north is cut, which loses 1 commit in transit
+    > heal east north
+         2ms  the link between east and north works again
+         2ms  north lacks east:1 to east:2, which east sends again, due at 2ms
+         2ms  north applies east:1
+         2ms  north applies east:2, which it held back
+         2ms  north ignores east:2, which it already has
+    > kill west
+         2ms  west is killed, which loses 0 commits in transit and 0 that it held back
+    > kill west
+         2ms  west is already down
+    > bob at west wait 0ms: get plan
+         3ms  bob has seen nothing
+         3ms  west is down
+         3ms  east has caught up with bob, and serves it
+         3ms  plan is "gold", from east:2
+         3ms  bob's token is now east:2
+    """))
 }
