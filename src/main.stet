@@ -5,6 +5,7 @@ import io
 import system
 import ./copies { Copies, Names }
 import ./engine
+import ./layout
 import ./node
 import ./replica
 import ./script
@@ -36,7 +37,10 @@ claim never uses replica.Replica.apply except [node.Node.apply, node.recover]
 claim never uses sessions.Tokens.add except [sessions.Sessions.record, sessions.recover]
 
 fn init(folder: Path, take names: Names) -> u8 {
-  store.create(folder, Copies { names }) catch e { return io.report(store_failed, "neverold: {e}") }
+  layout.create(folder, Copies { names }) catch e {
+    return io.report(store_failed, "neverold: {e}")
+  }
+
   0
 }
 
@@ -45,7 +49,7 @@ fn run(folder: Path, script_path: Path?) -> u8 {
   // A name in the script means the copy that has that name in the store it's played on.
   claim before engine.play(opened, _) { last script.parse(_, opened.copies) returned _ }
 
-  copies = store.read_copies(folder) catch e { return io.report(store_failed, "neverold: {e}") }
+  copies = layout.read_copies(folder) catch e { return io.report(store_failed, "neverold: {e}") }
   text = read_script(script_path) catch e { return io.report(bad_input, "neverold: {e}") }
   lines = script.parse(text, copies) catch e {
     message = system.unquoted_line(e.message)

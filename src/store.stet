@@ -1,24 +1,10 @@
-// A store's folder, which holds these logs:
-// - `copies`: one record, with the names of the copies.
-// - `copy-NAME.log`: the commits that this copy has applied, in that order.
-// - `sessions.log`: a session's token, each time that it changed.
-// - `forgotten`: one record, of the commits made before sessions.log last lost a line, if it has.
-//
-// The empty file `unfinished` is there from the start of a run until `close`. It needn't
-// survive a power cut, since after one, all that reads back is on the disk.
-//
-// The empty file `mending` is there while the copies are being brought up to date. It does survive
-// a power cut, since a job that's half done may have removed every other sign that it was needed.
+// An open store: its copies and sessions, and what a script can do to them.
 part store_proofs
 
-import error
-import file_details
 import io
-import json
-import system
 import ./commit { Commit, Stamp, Time, equal_commits_chain }
 import ./copies { Copies }
-import ./log_file { Damaged }
+import ./layout { Folder }
 import ./mending { Loss }
 import ./node { Arrival, Node }
 import ./replica { Replica, Version, agree, copies_converge }
@@ -37,14 +23,13 @@ pub type Slot = up(Node) | down(had: Replica)
 // - `repairs`: what opening the store dropped, for the transcript.
 // - `mended`: whether opening it brought every copy up to date, and if so, what they had lost.
 pub unique type Store {
-  folder: Path,
   pub readonly copies: Copies,
   pub readonly slots: List<Slot>,
   pub readonly sessions: Sessions,
   pub readonly made: Token,
   pub readonly repairs: List<Repair>,
   pub readonly mended: List<Loss>?,
-  lock: io.Lock,  // This is last, so that the logs are closed before the next run starts.
+  folder: Folder,  // This is last, so that the logs are closed before the next run starts.
 }
   claim every slot in @slots {
     if slot is :up(up) { up.copy_count == @slots.size }
@@ -230,98 +215,28 @@ pub ForeignToken is Shown {
   }
 }
 
-// A folder has things that a run would overwrite or remove.
-pub data NamesTaken { names: List<RunFile> }
-
-pub NamesTaken is Shown {
-  fn text(self) -> LogLine {
-    names = system.unquoted_line(@names.map(file => file.name).join(", "))
-    "that folder already has {names}, which a store would take for its own"
-  }
-}
-
-// The files that a run makes when it needs them, and that a new store doesn't have.
-pub type RunFile = unfinished | mending | forgotten
-
-const sessions_file = "sessions.log"
-
-fn copy_file(name: Str) -> Text { "copy-{name}.log" }
-
-fn copies_path(folder: Path) -> Path { "{folder}/copies" }
-fn sessions_path(folder: Path) -> Path { "{folder}/{sessions_file}" }
-fn copy_path(folder: Path, name: Str) -> Path { "{folder}/{copy_file(name)}" }
-
-// The names are written out, since a path that has one from data can't be saved through a link.
-fn run_file_path(folder: Path, file: RunFile) -> Path {
-  match file {
-    :unfinished => "{folder}/unfinished"
-    :mending => "{folder}/mending"
-    :forgotten => "{folder}/forgotten"
-  }
-}
-
-// Makes an empty store. It's safe to run this again if it was interrupted.
-pub fn create(folder: Path, copies: Copies) {
-  io.make_folders(folder)
-  _lock = io.lock("{folder}/")
-  if io.exists(copies_path(folder)) { fail error.other("there's already a store in that folder") }
-
-  taken = RunFile.all.filter(file => io.exists(run_file_path(folder, file)))
-  if not taken.is_empty() { fail NamesTaken { names: taken } }
-
-  // No log is made until all are known to be free, so a folder that's refused is left as it was.
-  logs = [sessions_path(folder)] + copies.names.map(name => copy_path(folder, name))
-  for log in logs { check_free_for_log(log) }
-  for log in logs { _ = io.open_to_write(log) }
-
-  // This comes last, so a store never lacks a log unless something has removed it.
-  io.save_new(copies_path(folder), log_file.line_of(json.encode(copies)))
-}
-
-// Allows only what an interrupted `create` leaves: an empty file that can be written, and that has
-// no other name.
-fn check_free_for_log(path: Path) {
-  found = file_details.metadata(path, follow: false) else return
-  if found.kind != :file or found.size > 0 or found.links > 1 { fail io.error(path, :exists) }
-  _ = io.open_to_write(path, create: false)
-}
-
-pub fn read_copies(folder: Path) -> Copies {
-  var found: Copies? = none
-  _ = log_file.replay(copies_path(folder), record => {
-    found = json.decode_saved<Copies>(record) catch _ { return false }
-    true
-  })
-
-  found else fail Damaged { file: "copies", line: 1 }
-}
-
 // Waits for the store's lock, reads its logs and starts it.
-// `copies` is what the caller read before it had the lock, so the store may have been replaced.
-pub fn open(folder: Path, copies: Copies) -> Store {
+pub fn open(path: Path, copies: Copies) -> Store {
   claim if succeeds { result.copies == copies and result.holds_nothing_ready() }
 
   // Each session has all its own commits, even one whose token a crash kept from being saved.
   claim if succeeds { result.credits_authors() }
 
-  lock = io.lock("{folder}/")
-  if read_copies(folder) != copies { fail io.error(copies_path(folder), :changed) }
-
-  if io.exists(run_file_path(folder, :unfinished)) { rewrite_logs(folder, lock, copies) }
+  folder = layout.lock(path, copies)
+  if io.exists(folder.run_file(:unfinished)) { folder.rewrite_logs(copies) }
   var logs = List<node.Recovered>()
   for name in copies.names {
-    logs.push(node.recover(copy_path(folder, name), copies.names.size))
+    logs.push(node.recover(folder.copy_log(name), copies.names.size))
   }
 
-  saved = sessions.recover(sessions_path(folder), copies.names.size)
-  start(folder, lock, copies, logs, saved)
+  saved = sessions.recover(folder.sessions_log(), copies.names.size)
+  start(folder, copies, logs, saved)
 }
 
 // Starts every copy from its log, and mends the store if a log has lost what the others can make up
 // for. No record is changed until all are known to agree.
 fn start(
-  folder: Path,
-  take lock: io.Lock,
+  take folder: Folder,
   copies: Copies,
   take logs: List<node.Recovered>,
   take saved: sessions.Recovered,
@@ -359,25 +274,22 @@ fn start(
   made = made_in(logs)
   check_logs_agree(logs, copies)
   check_tokens(saved.tokens, made, copies)
-  _ = io.open_to_write(run_file_path(folder, :unfinished), durable: false)
+  _ = io.open_to_write(folder.run_file(:unfinished), durable: false)
 
   losses = mending.losses_in(logs, made)
 
   // A bad line may have been all that said what some session saw. Any copy will do for it only
   // while they all have every commit that was made by then.
   may_go_backward = saved.ending.torn_bytes > 0
-    or not mending.have_what_was_forgotten(logs, run_file_path(folder, :forgotten))
-  needs_mending =
-    may_go_backward or not losses.is_empty() or io.exists(run_file_path(folder, :mending))
+    or not mending.have_what_was_forgotten(logs, folder.run_file(:forgotten))
+  needs_mending = may_go_backward or not losses.is_empty() or io.exists(folder.run_file(:mending))
 
   repairs = repairs_in(logs, saved, copies)
 
   spec recovered = logs
   var nodes = start_copies(folder, copies, logs)
-  if needs_mending { mend(folder, lock, edit nodes) }
-  if may_go_backward {
-    mending.save_forgotten(run_file_path(folder, :forgotten), made)
-  }
+  if needs_mending { mend(folder, edit nodes) }
+  if may_go_backward { mending.save_forgotten(folder.run_file(:forgotten), made) }
 
   prove every up in nodes {
     if needs_mending { up.replica.applied.covers(made) }
@@ -388,8 +300,8 @@ fn start(
   proof origins_have_every_commit(recovered, nodes, made)
 
   // This cuts off the bad line, so it comes after all that makes up for it.
-  var started = sessions.start(sessions_path(folder), saved)
-  check_in_place(folder, lock)
+  var started = sessions.start(folder.sessions_log(), saved)
+  folder.check_in_place()
 
   spec running = nodes
   var slots = List<Slot>()
@@ -412,35 +324,35 @@ fn start(
   }
 
   mended = if needs_mending { some(losses) } else { none }
-  Store { folder, lock, copies, slots, sessions: started, made, repairs, mended }
+  Store { folder, copies, slots, sessions: started, made, repairs, mended }
 }
 
 fn repairs_in(logs: [node.Recovered], saved: sessions.Recovered, copies: Copies) -> List<Repair> {
+  endings = logs.map(log => log.ending) + [saved.ending]
   var repairs = List<Repair>()
-  for index, log in logs {
-    repairs.push(Repair { file: copy_file(copies.names[index]), torn_bytes: log.ending.torn_bytes })
+  for index, file in layout.log_files(copies) {
+    repairs.push(Repair { file, torn_bytes: endings[index].torn_bytes })
   }
 
-  repairs.push(Repair { file: sessions_file, torn_bytes: saved.ending.torn_bytes })
   repairs.retain(repair => repair.torn_bytes > 0)
   repairs
 }
 
-fn start_copies(folder: Path, copies: Copies, take logs: List<node.Recovered>) -> List<Node> {
+fn start_copies(folder: Folder, copies: Copies, take logs: List<node.Recovered>) -> List<Node> {
   claim if succeeds { are_started_from(result, old logs, copies.names.size) }
 
   var nodes = List<Node>()
   for index, log in take logs {
     invariant are_started_from(nodes, (old logs)[..index], copies.names.size)
 
-    nodes.push(node.start(copy_path(folder, copies.names[index]), copies.names.size, log))
+    nodes.push(node.start(folder.copy_log(copies.names[index]), copies.names.size, log))
   }
 
   nodes
 }
 
 // Gives every copy every commit. If this is stopped, the next run is left to finish it.
-fn mend(folder: Path, lock: io.Lock, edit nodes: List<Node>) {
+fn mend(folder: Folder, edit nodes: List<Node>) {
   proved require nodes.size > 0 and every up in nodes { up.held.is_empty() }
 
   claim if succeeds { mending.have_only(nodes, old nodes) }
@@ -450,42 +362,26 @@ fn mend(folder: Path, lock: io.Lock, edit nodes: List<Node>) {
 
   // The mark is on the disk before the work begins, and stays until all of it is done.
   claim before mending.share_all(_) {
-    io.open_to_write(run_file_path(folder, :mending), _, true) returned _
+    io.open_to_write(folder.run_file(:mending), _, true) returned _
   }
 
   claim before io.remove(_, _) { mending.share_all returned _ }
 
-  check_in_place(folder, lock)
-  _ = io.open_to_write(run_file_path(folder, :mending))
+  folder.check_in_place()
+  _ = io.open_to_write(folder.run_file(:mending))
   mending.share_all(edit nodes)
 
-  check_in_place(folder, lock)
-  io.remove(run_file_path(folder, :mending))
-}
-
-// A run that failed or was killed may have left a record that reads back but isn't on the disk.
-fn rewrite_logs(folder: Path, lock: io.Lock, copies: Copies) {
-  for file in copies.names.map(name => copy_file(name)) + [sessions_file] {
-    path = file_details.resolve_inside(folder, file, :follow)
-    log_file.rewrite(path, () => check_in_place(folder, lock))
-  }
+  folder.check_in_place()
+  io.remove(folder.run_file(:mending))
 }
 
 // Ends a run in which no file failed. If `unfinished` can't be removed, that only costs the next
 // run a rewrite of the logs.
 pub fn Store.close(take self) {
   {
-    check_in_place(@folder, @lock)
-    io.remove(run_file_path(@folder, :unfinished), durable: false)
+    @folder.check_in_place()
+    io.remove(@folder.run_file(:unfinished), durable: false)
   } catch _ {}
-}
-
-// Files are found by name, so they're only this store's while the folder is the one that's locked.
-fn check_in_place(folder: Path, lock: io.Lock) {
-  locked = file_details.metadata_of(lock.file)
-  is_same =
-    io.stat(folder) is some(found) and found.device == locked.device and found.inode == locked.inode
-  if not is_same { fail io.error(folder, :changed) }
 }
 
 // Returns the commits that are in any of the logs.
@@ -542,7 +438,7 @@ fn check_tokens(tokens: Tokens, made: Token, copies: Copies) {
 
   for session, token in tokens.by_session {
     id = token.beyond(made).first() else continue
-    file = copy_file(copies.names[id.origin])
+    file = layout.copy_file(copies.names[id.origin])
     fail LostCommit { file, commit: copies.id_text(id), known_to: session }
   }
 }
@@ -832,13 +728,13 @@ pub fn Store.kill(edit self, index: CopyIndex) -> Size {
 // Rebuilds a killed copy from its log alone, and returns what it has applied.
 pub fn Store.restart(edit self, index: CopyIndex) -> Token {
   :down(had) = @slots[index] else panic("only a copy that's down is restarted")
-  path = copy_path(@folder, @copies.names[index])
+  path = @folder.copy_log(@copies.names[index])
   log = node.recover(path, @slots.size)
   if log.replica != had or log.ending.torn_bytes > 0 { fail io.error(path, :changed) }
 
   applied = copy log.replica.applied
   started = node.start(path, @slots.size, log)
-  check_in_place(@folder, @lock)
+  @folder.check_in_place()
 
   spec before = self
   @slots[index] = :up(started)

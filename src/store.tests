@@ -1,4 +1,6 @@
 import system { FakeDisk }
+import ./layout { create }
+import ./log_file { Damaged }
 import ./transaction { Operation }
 
 with Fs, Disk, FileInfo, FileControl = FakeDisk.new()
