@@ -276,25 +276,17 @@ fn start(
   check_tokens(saved.tokens, made, copies)
   _ = io.open_to_write(folder.run_file(:unfinished), durable: false)
 
-  losses = mending.losses_in(logs, made)
-
-  // A bad line may have been all that said what some session saw. Any copy will do for it only
-  // while they all have every commit that was made by then.
-  may_go_backward = saved.ending.torn_bytes > 0
-    or not mending.have_what_was_forgotten(logs, folder.run_file(:forgotten))
-  needs_mending = may_go_backward or not losses.is_empty() or io.exists(folder.run_file(:mending))
-
+  need = mending.need_of(folder, logs, saved.ending, made)
   repairs = repairs_in(logs, saved, copies)
 
   spec recovered = logs
   var nodes = start_copies(folder, copies, logs)
-  if needs_mending { mend(folder, edit nodes) }
-  if may_go_backward { mending.save_forgotten(folder.run_file(:forgotten), made) }
+  if need is some(found) { mending.mend(folder, found, made, edit nodes) }
 
   prove every up in nodes {
-    if needs_mending { up.replica.applied.covers(made) }
+    if need is not none { up.replica.applied.covers(made) }
   } by {
-    if needs_mending { covers_if_it_has_each(up.replica.applied, made) }
+    if need is not none { covers_if_it_has_each(up.replica.applied, made) }
   }
 
   proof origins_have_every_commit(recovered, nodes, made)
@@ -323,8 +315,7 @@ fn start(
     if slot is :up(up) { credit_authors(edit started, up.replica, origin) }
   }
 
-  mended = if needs_mending { some(losses) } else { none }
-  Store { folder, copies, slots, sessions: started, made, repairs, mended }
+  Store { folder, copies, slots, sessions: started, made, repairs, mended: need?.losses }
 }
 
 fn repairs_in(logs: [node.Recovered], saved: sessions.Recovered, copies: Copies) -> List<Repair> {
@@ -349,30 +340,6 @@ fn start_copies(folder: Folder, copies: Copies, take logs: List<node.Recovered>)
   }
 
   nodes
-}
-
-// Gives every copy every commit. If this is stopped, the next run is left to finish it.
-fn mend(folder: Folder, edit nodes: List<Node>) {
-  proved require nodes.size > 0 and every up in nodes { up.held.is_empty() }
-
-  claim if succeeds { mending.have_only(nodes, old nodes) }
-  claim if succeeds {
-    every up in nodes { mending.has_all_of(up, old nodes) }
-  }
-
-  // The mark is on the disk before the work begins, and stays until all of it is done.
-  claim before mending.share_all(_) {
-    io.open_to_write(folder.run_file(:mending), _, true) returned _
-  }
-
-  claim before io.remove(_, _) { mending.share_all returned _ }
-
-  folder.check_in_place()
-  _ = io.open_to_write(folder.run_file(:mending))
-  mending.share_all(edit nodes)
-
-  folder.check_in_place()
-  io.remove(folder.run_file(:mending))
 }
 
 // Ends a run in which no file failed. If `unfinished` can't be removed, that only costs the next
