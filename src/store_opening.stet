@@ -79,13 +79,11 @@ fn start(
     }
   }
 
-  made = made_in(logs)
-  check_logs_agree(logs, copies)
-  check_tokens(saved.tokens, made, copies)
+  made = check_logs(logs, saved.tokens, copies)
   _ = io.open_to_write(folder.run_file(:unfinished), durable: false)
 
-  need = mending.need_of(folder, logs, saved.ending, made)
   repairs = repairs_in(logs, saved, copies)
+  need = mending.need_of(folder, logs, saved.ending, made)
 
   spec recovered = logs
   var nodes = start_copies(folder, copies, logs)
@@ -98,56 +96,25 @@ fn start(
   }
 
   proof origins_have_every_commit(recovered, nodes, made)
+  prove every up in nodes { made.covers(up.replica.applied) } by {
+    covers_if_it_has_each(made, up.replica.applied)
+  }
 
   // This cuts off the bad line, so it comes after all that makes up for it.
   var started = sessions.start(folder.sessions_log(), saved)
   folder.check_in_place()
+  credit_authors(edit started, nodes)
 
-  spec running = nodes
-  var slots = List<Slot>()
-  for index, up in take nodes {
-    invariant slots.size == index
-    invariant every at, slot in slots { slot is :up(kept) and identical(kept, running[at]) }
-
-    slots.push(:up(up))
-  }
-
-  prove every slot in slots { made.covers(slot.replica().applied) } by {
-    covers_if_it_has_each(made, slot.replica().applied)
-  }
-
-  for origin, slot in slots {
-    invariant every session: Text { made.covers(started.tokens.of(session)) }
-    invariant every done in 0..origin { has_credited(started.tokens, slots[done].replica(), done) }
-
-    if slot is :up(up) { credit_authors(edit started, up.replica, origin) }
-  }
-
+  slots = slots_for(nodes)
   Store { folder, copies, slots, sessions: started, made, repairs, mended: need?.losses }
 }
 
-fn repairs_in(logs: [node.Recovered], saved: sessions.Recovered, copies: Copies) -> List<Repair> {
-  endings = logs.map(log => log.ending) + [saved.ending]
-  var repairs = List<Repair>()
-  for index, file in layout.log_files(copies) {
-    repairs.push(Repair { file, torn_bytes: endings[index].torn_bytes })
-  }
-
-  repairs.retain(repair => repair.torn_bytes > 0)
-  repairs
-}
-
-fn start_copies(folder: Folder, copies: Copies, take logs: List<node.Recovered>) -> List<Node> {
-  claim if succeeds { are_started_from(result, old logs, copies.names.size) }
-
-  var nodes = List<Node>()
-  for index, log in take logs {
-    invariant are_started_from(nodes, (old logs)[..index], copies.names.size)
-
-    nodes.push(node.start(folder.copy_log(copies.names[index]), copies.names.size, log))
-  }
-
-  nodes
+// Fails unless the logs can be one store's, and returns every commit that's in any of them.
+fn check_logs(logs: [node.Recovered], tokens: Tokens, copies: Copies) -> Token {
+  made = made_in(logs)
+  check_logs_agree(logs, copies)
+  check_tokens(tokens, made, copies)
+  made
 }
 
 // Returns the commits that are in any of the logs.
@@ -209,9 +176,69 @@ fn check_tokens(tokens: Tokens, made: Token, copies: Copies) {
   }
 }
 
+fn repairs_in(logs: [node.Recovered], saved: sessions.Recovered, copies: Copies) -> List<Repair> {
+  endings = logs.map(log => log.ending) + [saved.ending]
+  var repairs = List<Repair>()
+  for index, file in layout.log_files(copies) {
+    repairs.push(Repair { file, torn_bytes: endings[index].torn_bytes })
+  }
+
+  repairs.retain(repair => repair.torn_bytes > 0)
+  repairs
+}
+
+fn start_copies(folder: Folder, copies: Copies, take logs: List<node.Recovered>) -> List<Node> {
+  claim if succeeds { are_started_from(result, old logs, copies.names.size) }
+
+  var nodes = List<Node>()
+  for index, log in take logs {
+    invariant are_started_from(nodes, (old logs)[..index], copies.names.size)
+
+    nodes.push(node.start(folder.copy_log(copies.names[index]), copies.names.size, log))
+  }
+
+  nodes
+}
+
+fn slots_for(take nodes: List<Node>) -> List<Slot> {
+  claim result.size == (old nodes).size
+  claim every at, slot in result { slot is :up(up) and identical(up, (old nodes)[at]) }
+
+  var slots = List<Slot>()
+  for index, up in take nodes {
+    invariant slots.size == index
+    invariant every at, slot in slots { slot is :up(kept) and identical(kept, (old nodes)[at]) }
+
+    slots.push(:up(up))
+  }
+
+  slots
+}
+
 // A crash can come between saving a commit and saving its session's token. The session was never
 // told, but the write is its own, so it has to see it.
-fn credit_authors(edit authors: Sessions, replica: Replica, origin: CopyIndex) {
+fn credit_authors(edit authors: Sessions, nodes: [Node]) {
+  claim if succeeds {
+    every origin, up in nodes { has_credited(authors.tokens, up.replica, origin) }
+  }
+
+  // A session gains only commits that these copies have.
+  claim every made: Token {
+    if covers_all(made, old authors.tokens, nodes) { covers_all(made, authors.tokens, nodes) }
+  }
+
+  for origin, up in nodes {
+    invariant every done in 0..origin { has_credited(authors.tokens, nodes[done].replica, done) }
+    invariant every made: Token {
+      if covers_all(made, old authors.tokens, nodes) { covers_all(made, authors.tokens, nodes) }
+    }
+
+    credit_authors_at(edit authors, up.replica, origin)
+  }
+}
+
+// The same, for the commits that were made at one copy.
+fn credit_authors_at(edit authors: Sessions, replica: Replica, origin: CopyIndex) {
   claim if succeeds { has_credited(authors.tokens, replica, origin) }
   claim every session: Text {
     authors.tokens.of(session).covers((old authors.tokens).of(session))
@@ -228,6 +255,12 @@ fn credit_authors(edit authors: Sessions, replica: Replica, origin: CopyIndex) {
     seen.include(id)
     authors.record(commit.session, seen)
   }
+}
+
+// Says that `made` has all that each session has seen, and all that each copy has applied.
+spec fn covers_all(made: Token, tokens: Tokens, nodes: [Node]) -> Bool {
+  (every session: Text { made.covers(tokens.of(session)) })
+    and every up in nodes { made.covers(up.replica.applied) }
 }
 
 spec fn has_credited(tokens: Tokens, replica: Replica, origin: CopyIndex) -> Bool {
