@@ -62,9 +62,9 @@ fn Engine.take_steps(edit self, lines: [Line]) -> FsError? {
 }
 
 fn Engine.begin(edit self) {
-  for repair in @store.repairs {
-    size = repair.torn_bytes.with_noun("byte", "bytes")
-    @say("dropped an unfinished record of {size} from {repair.file}")
+  for line in @store.dropped_lines {
+    size = line.torn_bytes.with_noun("byte", "bytes")
+    @say("dropped an unfinished record of {size} from {line.file}")
   }
 
   if @store.mended is some(losses) { @report_mending(losses) }

@@ -21,14 +21,14 @@ pub type Slot = up(Node) | down(had: Replica)
 // An open store, which other runs wait for.
 // - `slots`: one for each copy.
 // - `made`: every commit that any copy has made.
-// - `repairs`: what opening the store dropped, for the transcript.
+// - `dropped_lines`: the bad last lines that opening the store cut off, for the transcript.
 // - `mended`: whether opening it brought every copy up to date, and if so, what they had lost.
 pub unique type Store {
   pub readonly copies: Copies,
   pub readonly slots: List<Slot>,
   pub readonly sessions: Sessions,
   pub readonly made: Token,
-  pub readonly repairs: List<Repair>,
+  pub readonly dropped_lines: List<DroppedLine>,
   pub readonly mended: List<Loss>?,
   folder: Folder,  // This is last, so that the logs are closed before the next run starts.
 }
@@ -439,6 +439,8 @@ pub fn Store.is_up(self, index: CopyIndex) -> Bool { @slots[index] is :up(_) }
 
 // Stops a copy, and returns how many commits it was holding.
 pub fn Store.kill(edit self, index: CopyIndex) -> Size {
+  // Stopping a node takes it out of its slot, which has to hold something meanwhile. This way its
+  // replica is moved, where a copy would take longer the more commits it had.
   slot = replace(edit @slots[index], :down(Replica.new()))
   :up(killed) = take slot else panic("only a copy that's up is killed")
   held_count = killed.held.size

@@ -2,8 +2,8 @@
 // sessions.
 part of store
 
-// A log's last record was unfinished, and was cut off.
-pub data Repair { file: Text, torn_bytes: Size }
+// A log's last line was bad, so it was taken for an unfinished record and cut off.
+pub data DroppedLine { file: Text, torn_bytes: Size }
 
 // No copy has a commit that a session has seen. If the store went on, that id would be used again.
 pub data LostCommit { file: Text, commit: Text, known_to: Text }
@@ -82,7 +82,7 @@ fn start(
   made = check_logs(logs, saved.tokens, copies)
   _ = io.open_to_write(folder.run_file(:unfinished), durable: false)
 
-  repairs = repairs_in(logs, saved, copies)
+  dropped_lines = dropped_lines_in(logs, saved, copies)
   need = mending.need_of(folder, logs, saved.ending, made)
 
   spec recovered = logs
@@ -106,7 +106,7 @@ fn start(
   credit_authors(edit started, nodes)
 
   slots = slots_for(nodes)
-  Store { folder, copies, slots, sessions: started, made, repairs, mended: need?.losses }
+  Store { folder, copies, slots, sessions: started, made, dropped_lines, mended: need?.losses }
 }
 
 // Fails unless the logs can be one store's, and returns every commit that's in any of them.
@@ -176,15 +176,19 @@ fn check_tokens(tokens: Tokens, made: Token, copies: Copies) {
   }
 }
 
-fn repairs_in(logs: [node.Recovered], saved: sessions.Recovered, copies: Copies) -> List<Repair> {
+fn dropped_lines_in(
+  logs: [node.Recovered],
+  saved: sessions.Recovered,
+  copies: Copies,
+) -> List<DroppedLine> {
   endings = logs.map(log => log.ending) + [saved.ending]
-  var repairs = List<Repair>()
+  var dropped_lines = List<DroppedLine>()
   for index, file in layout.log_files(copies) {
-    repairs.push(Repair { file, torn_bytes: endings[index].torn_bytes })
+    dropped_lines.push(DroppedLine { file, torn_bytes: endings[index].torn_bytes })
   }
 
-  repairs.retain(repair => repair.torn_bytes > 0)
-  repairs
+  dropped_lines.retain(line => line.torn_bytes > 0)
+  dropped_lines
 }
 
 fn start_copies(folder: Folder, copies: Copies, take logs: List<node.Recovered>) -> List<Node> {

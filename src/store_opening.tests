@@ -12,7 +12,7 @@ test "a commit and its session's token survive a power cut" {
   token = store.sessions.tokens.of("ann")
   expect token.has(first_commit) and store.made == token
   expect store.statuses() == [:up(token), :up(Token.empty())]
-  expect store.repairs.is_empty()
+  expect store.dropped_lines.is_empty()
 }
 
 test "a session gets back a commit whose token a crash tore" {
@@ -21,7 +21,7 @@ test "a session gets back a commit whose token a crash tore" {
 
   store = open("db", east_and_west)
   expect store.sessions.tokens.of("ann").has(first_commit)
-  expect store.repairs == [Repair { file: "sessions.log", torn_bytes: 20 }]
+  expect store.dropped_lines == [DroppedLine { file: "sessions.log", torn_bytes: 20 }]
 }
 
 test "a log that has lost a commit which a session saw is refused, and left as it is" {
