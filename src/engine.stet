@@ -1,7 +1,8 @@
 // Plays a script against a store, on a simulated clock, and prints the transcript.
-import system { FsError }
+import io
 import ./commit { OutOfTime, Time, time_after }
-import ./explain
+import ./explain { LostTranscript }
+import ./log_file { Damaged, InUse }
 import ./mending { Loss }
 import ./network { Link, Message, Network }
 import ./routing
@@ -19,38 +20,33 @@ unique type Engine { store: Store, network: Network, now: Time, last_line: Int? 
 // log, and one mustn't hide the other.
 pub fn play(take opened: Store, lines: [Line]) -> List<LogLine> {
   var engine = Engine { now: opened.latest_time(), store: opened, network: Network() }
-  var problems = List<LogLine>(), is_sound = true
-  lost = engine.take_steps(lines) catch e {
+  var problems = List<LogLine>()
+  engine.take_steps(lines) catch e {
     problems.push("{e}")
 
-    // These leave no file half changed, so the run ends as if its script had. After any other, a
-    // record may read back that isn't on the disk, and the next run has to copy the logs.
-    is_sound = e is ForeignToken(_) | OutOfTime(_)
-    flush_transcript()
+    // What the step printed before it failed may have been lost too.
+    if e is not LostTranscript(_) {
+      engine.check_transcript() catch lost { problems.push("{lost}") }
+    }
+
+    match e {
+      // These leave no file half changed, so the run ends as if its script had.
+      ForeignToken(_) | OutOfTime(_) | LostTranscript(_) => {}
+
+      // A record may read back that isn't on the disk, so the next run has to copy the logs.
+      io.Error(_) | Damaged(_) | InUse(_) => return problems
+    }
   }
 
-  if lost is some(reason) {
-    problems.push(explain.lost_transcript(reason, engine.last_line))
-  }
-
-  if is_sound {
-    engine.finish() catch e { problems.push("{e}") }
-  }
-
+  engine.finish() catch e { problems.push("{e}") }
   problems
 }
 
-// Writes all that has been printed. If any of it was lost, returns why.
-fn flush_transcript() -> FsError? {
-  if Stdout.flush() is :failed(reason) { reason } else { none }
-}
-
-// Stops if any of the transcript is lost, and returns why it was.
-fn Engine.take_steps(edit self, lines: [Line]) -> FsError? {
+fn Engine.take_steps(edit self, lines: [Line]) {
   @begin()
   for line in lines {
     // This also means that if the run is killed, its transcript shows how far it got.
-    if flush_transcript() is some(reason) { return reason }
+    @check_transcript()
 
     @last_line = line.number
     Console.print("> {line.source}")
@@ -58,7 +54,12 @@ fn Engine.take_steps(edit self, lines: [Line]) -> FsError? {
     @advance_to(@now)  // A link may have no delay.
   }
 
-  flush_transcript()
+  @check_transcript()
+}
+
+// Writes all that has been printed, and fails if any of it was lost.
+fn Engine.check_transcript(self) {
+  if Stdout.flush() is :failed(reason) { fail LostTranscript { reason, last_line: @last_line } }
 }
 
 fn Engine.begin(edit self) {

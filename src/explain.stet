@@ -40,13 +40,18 @@ fn order_tried(placement: Placement, copy_count: Size) -> List<CopyIndex> {
   }
 }
 
-pub fn lost_transcript(reason: system.FsError, last_line: Int?) -> LogLine {
-  progress: LogLine = match last_line {
-    some(number) => "The last step that ran is at line {number}"
-    none => "No step was run"
-  }
+// `last_line` is the script's line for the last step that ran, if any did.
+pub data LostTranscript { reason: system.FsError, last_line: Int? }
 
-  "the transcript can't be written: {reason}. {progress}"
+pub LostTranscript is Shown {
+  fn text(self) -> LogLine {
+    progress: LogLine = match @last_line {
+      some(number) => "The last step that ran is at line {number}"
+      none => "No step was run"
+    }
+
+    "the transcript can't be written: {@reason}. {progress}"
+  }
 }
 
 pub fn commit_count(count: Size) -> Text { count.with_noun("commit", "commits") }
