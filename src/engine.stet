@@ -1,17 +1,14 @@
-// Plays a script against a store, on a simulated clock, and prints the transcript.
+// Plays a script against a store, on a simulated clock. It has none of the transcript's wording,
+// which is all in transcript.stet.
 import io
 import ./commit { OutOfTime, Time, time_after }
-import ./explain { LostTranscript }
 import ./log_file { Damaged, InUse }
-import ./mending { Loss }
-import ./network { Link, Message, Network }
+import ./network { Link, Network }
 import ./routing
 import ./script { Line, Request, Step }
 import ./store { ForeignToken, Store }
 import ./token { CommitId, CopyIndex, Token }
-import ./transaction { Outcome }
-
-const time_digits = 6
+import ./transcript { Fate, LostTranscript, Transcript }
 
 // `last_line` is the script's line for the latest step to begin.
 unique type Engine { store: Store, network: Network, now: Time, last_line: Int? = none }
@@ -26,7 +23,7 @@ pub fn play(take opened: Store, lines: [Line]) -> List<LogLine> {
 
     // What the step printed before it failed may have been lost too.
     if e is not LostTranscript(_) {
-      engine.check_transcript() catch lost { problems.push("{lost}") }
+      transcript.flush(engine.last_line) catch lost { problems.push("{lost}") }
     }
 
     match e {
@@ -46,29 +43,20 @@ fn Engine.take_steps(edit self, lines: [Line]) {
   @begin()
   for line in lines {
     // This also means that if the run is killed, its transcript shows how far it got.
-    @check_transcript()
+    transcript.flush(@last_line)
 
     @last_line = line.number
-    Console.print("> {line.source}")
+    transcript.step_begins(line)
     @take_step(line.step)
     @advance_to(@now)  // A link may have no delay.
   }
 
-  @check_transcript()
-}
-
-// Writes all that has been printed, and fails if any of it was lost.
-fn Engine.check_transcript(self) {
-  if Stdout.flush() is :failed(reason) { fail LostTranscript { reason, last_line: @last_line } }
+  transcript.flush(@last_line)
 }
 
 fn Engine.begin(edit self) {
-  for line in @store.dropped_lines {
-    size = line.torn_bytes.with_noun("byte", "bytes")
-    @say("dropped an unfinished record of {size} from {line.file}")
-  }
-
-  if @store.mended is some(losses) { @report_mending(losses) }
+  for line in @store.dropped_lines { @tell().line_dropped(line) }
+  if @store.mended is some(losses) { @tell().store_mended(losses, @store.made) }
 
   // The last run may have failed, or ended with a copy down or cut off.
   for from in 0..@copy_count() {
@@ -82,23 +70,13 @@ fn Engine.finish(take self) {
   @store.close()
 }
 
-fn Engine.report_mending(self, losses: [Loss]) {
-  copies = @store.copies
-  for loss in losses {
-    ids = explain.run_of_ids(copies, loss.first, loss.last_number)
-    @say("{@name(loss.first.origin)} has lost {ids}, which it gets back")
-  }
-
-  @say("every copy is brought up to date, and has {copies.token_text(@store.made)}")
-}
-
 fn Engine.take_step(edit self, step: Step) {
   match step {
     :request(request) => @route(request)
     :merge(a, b) => @merge(a, b)
     :resume(session, token) => {
       @store.resume(session, token)
-      @say("{session}'s token is now {@token_text(session)}")
+      @tell().token_is_now(session, @token_of(session))
     }
     :delay(link, delay) => @network.set_delay(link, delay)
     :cut(link) => @cut(link)
@@ -107,21 +85,13 @@ fn Engine.take_step(edit self, step: Step) {
     :restart(index) => @restart(index)
     :wait(duration) => @advance_to(time_after(@now, duration))
     :settle => while @network.next_due() is some(due) { @advance_to(due) }
-    :show => @show()
+    :show => for index, slot in @store.slots { @tell().copy_shown(index, slot) }
   }
 }
 
 fn Engine.copy_count(self) -> Size { @store.copies.names.size }
-fn Engine.name(self, index: CopyIndex) -> Str { @store.copies.names[index] }
-
-fn Engine.token_text(self, session: Str) -> Text {
-  @store.copies.token_text(@store.sessions.tokens.of(session))
-}
-
-fn Engine.say(self, text: Str) {
-  time = "{@now}"
-  Console.print("{time.pad_start(time_digits)}ms  {text}")
-}
+fn Engine.token_of(self, session: Str) -> Token { @store.sessions.tokens.of(session) }
+fn Engine.tell(self) -> Transcript { Transcript { copies: @store.copies, now: @now } }
 
 // Lets time pass, and delivers each commit that falls due.
 fn Engine.advance_to(edit self, time: Time) {
@@ -129,47 +99,30 @@ fn Engine.advance_to(edit self, time: Time) {
 
   while @network.take_due(time) is some(message) {
     @now = message.due
-    @deliver(message)
+    arrival = @store.deliver(message.id, message.to)
+    @tell().commit_arrived(message.id, message.to, arrival)
   }
 
   @now = time
 }
 
-fn Engine.deliver(edit self, message: Message) {
-  arrival = @store.deliver(message.id, message.to)
-  copies = @store.copies
-  (receiver, id) = (@name(message.to), copies.id_text(message.id))
-  match arrival {
-    :repeat => @say("{receiver} ignores {id}, which it already has")
-    :held(lacks) => @say("{receiver} holds back {id}: it lacks {copies.ids_text(lacks)}")
-    :applied(released) => {
-      @say("{receiver} applies {id}")
-      for next in released {
-        @say("{receiver} applies {copies.id_text(next)}, which it held back")
-      }
-    }
-  }
-}
-
 // Sends a new commit from its origin to every other copy.
 fn Engine.broadcast(edit self, id: CommitId) {
-  var fates = List<Text>()
+  var fates = List<(CopyIndex, Fate)>()
   for to in 0..@copy_count() {
     if to == id.origin { continue }
     link = Link(id.origin, to)
     if not @store.is_up(to) {
-      fates.push("{@name(to)} is down")
+      fates.push((to, :down))
     } else if @network.is_cut(link) {
-      fates.push("{@name(to)} is cut off")
+      fates.push((to, :cut_off))
     } else {
       @network.send(id, to, @now)
-      fates.push("{@name(to)} gets it at {@network.due(link, @now)}ms")
+      fates.push((to, :due(@network.due(link, @now))))
     }
   }
 
-  if not fates.is_empty() {
-    @say("{@store.copies.id_text(id)} is sent out: {fates.join(", ")}")
-  }
+  if not fates.is_empty() { @tell().commit_sent(id, fates) }
 }
 
 // Sends one copy the commits that another has made and that it hasn't applied, if it can.
@@ -184,10 +137,7 @@ fn Engine.send_missing(edit self, from: CopyIndex, to: CopyIndex) {
     @network.send(CommitId { origin: from, number }, to, @now)
   }
 
-  ids = explain.run_of_ids(@store.copies, first, last_number)
-  @say(
-    "{@name(to)} lacks {ids}, which {@name(from)} sends again, due at {@network.due(Link(from, to), @now)}ms"
-  )
+  @tell().commits_sent_again(first, last_number, to, @network.due(Link(from, to), @now))
 }
 
 fn Engine.reconnect(edit self, a: CopyIndex, b: CopyIndex) {
@@ -195,53 +145,37 @@ fn Engine.reconnect(edit self, a: CopyIndex, b: CopyIndex) {
   @send_missing(b, a)
 }
 
-fn Engine.link_name(self, link: Link) -> Text {
-  "the link between {@name(link.low)} and {@name(link.high)}"
-}
-
 fn Engine.cut(edit self, link: Link) {
-  if @network.is_cut(link) { return @say("{@link_name(link)} is already cut") }
+  if @network.is_cut(link) { return @tell().link_already_cut(link) }
   lost = @network.cut(link)
-  @say("{@link_name(link)} is cut, which loses {explain.commit_count(lost)} in transit")
+  @tell().link_cut(link, lost)
 }
 
 fn Engine.heal(edit self, link: Link) {
-  if not @network.is_cut(link) { return @say("{@link_name(link)} isn't cut") }
+  if not @network.is_cut(link) { return @tell().link_not_cut(link) }
   @network.heal(link)
-  @say("{@link_name(link)} works again")
+  @tell().link_healed(link)
   @reconnect(link.low, link.high)
 }
 
 fn Engine.kill(edit self, index: CopyIndex) {
-  if not @store.is_up(index) { return @say("{@name(index)} is already down") }
-  lost = explain.commit_count(@network.disconnect(index))
+  if not @store.is_up(index) { return @tell().copy_already_down(index) }
+  in_transit = @network.disconnect(index)
   held = @store.kill(index)
-  @say("{@name(index)} is killed, which loses {lost} in transit and {held} that it held back")
+  @tell().copy_killed(index, in_transit, held)
 }
 
 fn Engine.restart(edit self, index: CopyIndex) {
-  if @store.is_up(index) { return @say("{@name(index)} is already up") }
+  if @store.is_up(index) { return @tell().copy_already_up(index) }
   applied = @store.restart(index)
-  @say("{@name(index)} restarts from its log, which has {@store.copies.token_text(applied)}")
+  @tell().copy_restarted(index, applied)
   for other in 0..@copy_count() { @reconnect(other, index) }
 }
 
 fn Engine.merge(edit self, a: Str, b: Str) {
-  @say("{a} has seen {@token_text(a)}, and {b} has seen {@token_text(b)}")
+  @tell().merge_begins(a, @token_of(a), b, @token_of(b))
   @store.merge(a, b)
-  @say("both tokens are now {@token_text(a)}")
-}
-
-fn Engine.show(self) {
-  copies = @store.copies
-  for index, slot in @store.slots {
-    if slot is :up(up) {
-      @say("{@name(index)} has {copies.token_text(up.replica.applied)}")
-      for line in explain.contents(copies, up) { @say("  {line}") }
-    } else {
-      @say("{@name(index)} is down")
-    }
-  }
+  @tell().tokens_merged(@token_of(a))
 }
 
 fn Engine.route(edit self, request: Request) {
@@ -250,10 +184,10 @@ fn Engine.route(edit self, request: Request) {
   @advance_to(start)
 
   session = request.transaction.session
-  @say("{session} has seen {@token_text(session)}")
+  @tell().session_has_seen(session, @token_of(session))
 
   for key in request.transaction.checked_keys() {
-    @say(explain.last_write(@store.copies, key, @store.last_write(key)))
+    @tell().last_write_found(key, @store.last_write(key))
   }
 
   // Nothing is committed while the session waits, so these stay the last writes.
@@ -262,56 +196,30 @@ fn Engine.route(edit self, request: Request) {
   loop {
     invariant @store.has_last_writes(last_writes, request.transaction.checks)
 
-    token = @store.sessions.tokens.of(session)
+    token = @token_of(session)
     needed = token.merged(last_writes)
     statuses = @store.statuses()
     decision = routing.decide(statuses, needed, request.placement, @now, start + request.patience)
     if not (is_waiting and decision is :wait) {
-      for reason in explain.passed_over(
-        @store.copies, statuses, needed, request.placement, decision,
-      ) {
-        @say(reason)
-      }
+      @tell().copies_passed_over(statuses, needed, request.placement, decision)
     }
 
     match decision {
       :serve(index) => {
-        @say("{@name(index)} has caught up with {session}, and serves it")
+        @tell().session_served(session, index)
         outcome = @store.execute(request.transaction, index, @now)
-        @report(session, token, outcome)
+        @tell().transaction_ran(session, outcome)
+        if not token.covers(outcome.token) { @tell().token_is_now(session, @token_of(session)) }
         if outcome.commit is some(commit) { @broadcast(commit.stamp.id) }
         return
       }
-      :decline => return @say("{session} is declined, and nothing was read or written")
+      :decline => return @tell().session_declined(session)
       :wait => {
         deadline = time_after(start, request.patience)
-        if not is_waiting { @say("{session} waits, until {deadline}ms at the latest") }
+        if not is_waiting { @tell().session_waits(session, deadline) }
         is_waiting = true
         @advance_to(min(@network.next_due() else deadline, deadline))
       }
     }
   }
-}
-
-fn Engine.report(self, session: Str, before: Token, outcome: Outcome) {
-  copies = @store.copies
-  for reading in outcome.checked {
-    @say(explain.reading(copies, reading))
-    if reading.unmet is some(expected) { @say(explain.unmet(reading.key, expected)) }
-  }
-
-  for answer in outcome.answers {
-    match answer {
-      :get(reading) => @say(explain.reading(copies, reading))
-      :list(listing) => for line in explain.listing(copies, listing) { @say(line) }
-    }
-  }
-
-  if outcome.is_refused() { @say("{session} is refused, and nothing was written") }
-  if outcome.commit is some(commit) {
-    needs = copies.token_text(commit.needs)
-    @say("committed as {copies.id_text(commit.stamp.id)}, which depends on {needs}")
-  }
-
-  if not before.covers(outcome.token) { @say("{session}'s token is now {@token_text(session)}") }
 }
