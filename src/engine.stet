@@ -4,10 +4,11 @@ import io
 import ./commit { OutOfTime, Time, time_after }
 import ./log_file { Damaged, InUse }
 import ./network { Link, Network }
-import ./routing
+import ./routing { Decision, Placement }
 import ./script { Line, Request, Step }
 import ./store { ForeignToken, Store }
 import ./token { CommitId, CopyIndex, Token }
+import ./transaction { Transaction }
 import ./transcript { Fate, LostTranscript, Transcript }
 
 // `last_line` is the script's line for the latest step to begin.
@@ -72,7 +73,7 @@ fn Engine.finish(take self) {
 
 fn Engine.take_step(edit self, step: Step) {
   match step {
-    :request(request) => @route(request)
+    :request(request) => @take_request(request)
     :merge(a, b) => @merge(a, b)
     :resume(session, token) => {
       @store.resume(session, token)
@@ -96,6 +97,7 @@ fn Engine.tell(self) -> Transcript { Transcript { copies: @store.copies, now: @n
 // Lets time pass, and delivers each commit that falls due.
 fn Engine.advance_to(edit self, time: Time) {
   claim every id: CommitId { @store.commit(id) == (old @store).commit(id) }
+  claim identical(@store.sessions.tokens, old @store.sessions.tokens)
 
   while @network.take_due(time) is some(message) {
     @now = message.due
@@ -178,48 +180,76 @@ fn Engine.merge(edit self, a: Str, b: Str) {
   @tell().tokens_merged(@token_of(a))
 }
 
-fn Engine.route(edit self, request: Request) {
+fn Engine.take_request(edit self, request: Request) {
   // Each transaction takes a millisecond, so a write that's later in the script is the later write.
-  start = time_after(@now, 1)
-  @advance_to(start)
+  @advance_to(time_after(@now, 1))
 
-  session = request.transaction.session
-  @tell().session_has_seen(session, @token_of(session))
+  transaction = request.transaction
+  @explain_needs(transaction)
+  match @find_copy(request) {
+    some(index) => @serve(transaction, index)
+    none => @tell().session_declined(transaction.session)
+  }
+}
 
-  for key in request.transaction.checked_keys() {
-    @tell().last_write_found(key, @store.last_write(key))
+// Says what a copy has to have caught up with.
+fn Engine.explain_needs(self, transaction: Transaction) {
+  @tell().session_has_seen(transaction.session, @token_of(transaction.session))
+  for key in transaction.checked_keys() { @tell().last_write_found(key, @store.last_write(key)) }
+}
+
+// Returns the copy that serves a request, as soon as one can, or none if its patience runs out.
+fn Engine.find_copy(edit self, request: Request) -> CopyIndex? {
+  claim if succeeds and result is some(index) { @store.can_run(request.transaction, index) }
+
+  // Nothing is committed or read while the session waits, so what it needs stays the same.
+  Request { transaction, placement, patience } = request
+  needed = @token_of(transaction.session).merged(@store.needed_for(transaction.checks))
+
+  var decision = @decide_and_explain(needed, placement, @now + patience)
+  if decision is :wait {
+    deadline = time_after(@now, patience)
+    @tell().session_waits(transaction.session, deadline)
+    @wait_for(needed, placement, deadline)
+    decision = @decide_and_explain(needed, placement, deadline)
   }
 
-  // Nothing is committed while the session waits, so these stay the last writes.
-  last_writes = @store.needed_for(request.transaction.checks)
-  var is_waiting = false
+  if decision is :serve(index) { index } else { none }
+}
+
+fn Engine.decide_and_explain(self, needed: Token, placement: Placement, deadline: Int) -> Decision {
+  claim if result is :serve(index) {
+    index < @store.slots.size
+      and @store.slots[index] is :up(up)
+      and up.replica.applied.covers(needed)
+  }
+
+  statuses = @store.statuses()
+  decision = routing.decide(statuses, needed, placement, @now, deadline)
+  @tell().copies_passed_over(statuses, needed, placement, decision)
+  decision
+}
+
+// Lets commits arrive until a copy that the session may use has `needed`, or until the deadline.
+fn Engine.wait_for(edit self, needed: Token, placement: Placement, deadline: Time) {
+  claim every id: CommitId { @store.commit(id) == (old @store).commit(id) }
+  claim identical(@store.sessions.tokens, old @store.sessions.tokens)
+
   loop {
-    invariant @store.has_last_writes(last_writes, request.transaction.checks)
-
-    token = @token_of(session)
-    needed = token.merged(last_writes)
-    statuses = @store.statuses()
-    decision = routing.decide(statuses, needed, request.placement, @now, start + request.patience)
-    if not (is_waiting and decision is :wait) {
-      @tell().copies_passed_over(statuses, needed, request.placement, decision)
-    }
-
-    match decision {
-      :serve(index) => {
-        @tell().session_served(session, index)
-        outcome = @store.execute(request.transaction, index, @now)
-        @tell().transaction_ran(session, outcome)
-        if not token.covers(outcome.token) { @tell().token_is_now(session, @token_of(session)) }
-        if outcome.commit is some(commit) { @broadcast(commit.stamp.id) }
-        return
-      }
-      :decline => return @tell().session_declined(session)
-      :wait => {
-        deadline = time_after(start, request.patience)
-        if not is_waiting { @tell().session_waits(session, deadline) }
-        is_waiting = true
-        @advance_to(min(@network.next_due() else deadline, deadline))
-      }
-    }
+    @advance_to(min(@network.next_due() else deadline, deadline))
+    if routing.decide(@store.statuses(), needed, placement, @now, deadline) is not :wait { return }
   }
+}
+
+fn Engine.serve(edit self, transaction: Transaction, index: CopyIndex) {
+  proved require @store.can_run(transaction, index)
+
+  session = transaction.session
+  @tell().session_served(session, index)
+
+  before = @token_of(session)
+  outcome = @store.execute(transaction, index, @now)
+  @tell().transaction_ran(session, outcome)
+  if not before.covers(outcome.token) { @tell().token_is_now(session, @token_of(session)) }
+  if outcome.commit is some(commit) { @broadcast(commit.stamp.id) }
 }

@@ -166,6 +166,15 @@ pub spec fn Store.has_last_writes(self, token: Token, checks: [Check]) -> Bool {
   }
 }
 
+// Says that the copy is up, and has all that the session has seen and the last write to each record
+// that the transaction checks.
+pub spec fn Store.can_run(self, transaction: Transaction, index: CopyIndex) -> Bool {
+  index < @slots.size
+    and @slots[index] is :up(up)
+    and up.replica.applied.covers(@sessions.tokens.of(transaction.session))
+    and @has_last_writes(up.replica.applied, transaction.checks)
+}
+
 pub spec fn Store.holds_nothing_ready(self) -> Bool {
   every slot in @slots {
     if slot is :up(up) { up.holds_nothing_ready() }
@@ -249,10 +258,7 @@ pub fn Store.statuses(self) -> List<Status> {
 
 // Runs a transaction at a copy. Once this returns, its commit and the session's token are on disk.
 pub fn Store.execute(edit self, transaction: Transaction, index: CopyIndex, now: Time) -> Outcome {
-  proved require index < @slots.size
-    and @slots[index] is :up(up)
-    and up.replica.applied.covers(@sessions.tokens.of(transaction.session))
-    and @has_last_writes(up.replica.applied, transaction.checks)
+  proved require @can_run(transaction, index)
 
   // A check shows the record's last write in the whole store. The transaction is refused just if
   // one of those isn't as expected, and then it writes nothing.
