@@ -10,8 +10,14 @@ pub type Status = up(applied: Token) | down
 
 pub type Decision = serve(CopyIndex) | wait | decline
 
-fn Placement.allows(self, index: CopyIndex) -> Bool {
-  if self is :only(required) { index == required } else { true }
+// Returns the copies that may be used, in the order that they're tried.
+pub fn Placement.order_tried(self, copy_count: Size) -> List<CopyIndex> {
+  every_copy = List.filled_by(copy_count, index => CopyIndex(index))
+  match self {
+    :anywhere => every_copy
+    :prefer(first) => [first] + every_copy.filter(index => index != first)
+    :only(index) => [index]
+  }
 }
 
 fn Status.can_serve(self, token: Token) -> Bool { self is :up(applied) and applied.covers(token) }
@@ -60,9 +66,8 @@ pub fn decide(
   // It waits until its deadline, and no longer.
   claim if result is not :serve(_) { (result is :wait) == (now < deadline) }
 
-  if placement is :prefer(index) and statuses[index].can_serve(token) { return :serve(index) }
-  for index, status in statuses {
-    if placement.allows(index) and status.can_serve(token) { return :serve(index) }
+  for index in placement.order_tried(statuses.size) {
+    if statuses[index].can_serve(token) { return :serve(index) }
   }
 
   if now < deadline { :wait } else { :decline }

@@ -83,22 +83,13 @@ pub fn Transcript.copies_passed_over(
   placement: Placement,
   decision: Decision,
 ) {
-  for index in order_tried(placement, statuses.size) {
+  for index in placement.order_tried(statuses.size) {
     if decision == :serve(index) { break }
     match statuses[index] {
       :down => @say("{@name(index)} is down")
       :up(applied) =>
         @say("{@name(index)} is behind: it lacks {@copies.ids_text(needed.beyond(applied))}")
     }
-  }
-}
-
-fn order_tried(placement: Placement, copy_count: Size) -> List<CopyIndex> {
-  every_copy = List.filled_by(copy_count, index => CopyIndex(index))
-  match placement {
-    :anywhere => every_copy
-    :prefer(first) => every_copy.sorted_by(index => index != first)
-    :only(index) => [index]
   }
 }
 
