@@ -71,7 +71,7 @@ pub fn Transaction.run(
   }
 
   claim if result.commit is some(commit) {
-    every key: Text { commit.writes.get(key) == last_write(@operations, key) }
+    every key: Text { commit.writes.get(key) == last_own_write(@operations, key) }
   }
 
   claim if result.commit is some(commit) {
@@ -128,7 +128,7 @@ pub fn Transaction.run(
   var answers = List<Answer>(), writes = Map<Text, Value>()
   for at, operation in @operations {
     invariant answers_all(answers, @operations[..at], replica)
-    invariant every key: Text { writes.get(key) == last_write(@operations[..at], key) }
+    invariant every key: Text { writes.get(key) == last_own_write(@operations[..at], key) }
     invariant writes.is_empty() == every done in @operations[..at] { done is :get(_) | :list(_) }
     invariant every enough: Token {
       if enough.covers(token) and tracks_all(checked + readings_in(answers), replica, enough) {
@@ -274,15 +274,15 @@ pub spec fn answers_check(reading: Reading, check: Check, replica: Replica) -> B
 }
 
 // Returns the last value that these operations write to the record, if they write any.
-pub spec fn last_write(operations: [Operation], key: Str) -> Value? {
+pub spec fn last_own_write(operations: [Operation], key: Str) -> Value? {
   last = operations.last() else return none
   if last is :write(written, value) and written == key { return value }
-  last_write(operations[..operations.size - 1], key)
+  last_own_write(operations[..operations.size - 1], key)
 }
 
 // A `get` finds the transaction's own last write before it, or else what the copy shows.
 pub spec fn reading_for(key: Text, earlier: [Operation], replica: Replica) -> Reading {
-  found: Found = match (last_write(earlier, key), replica.records.get(key)) {
+  found: Found = match (last_own_write(earlier, key), replica.records.get(key)) {
     (some(value), _) => :own(value)
     (none, some(version)) => :stored(version)
     (none, none) => :nothing
@@ -293,7 +293,11 @@ pub spec fn reading_for(key: Text, earlier: [Operation], replica: Replica) -> Re
 
 // Says that a `list` read each record under its prefix that a `get` in its place would find, even a
 // deleted one, once and in order.
-pub spec fn is_right(listing: Listing, earlier: [Operation], replica: Replica) -> Bool {
+pub spec fn reads_what_gets_would(
+  listing: Listing,
+  earlier: [Operation],
+  replica: Replica,
+) -> Bool {
   readings = listing.readings
   is_in_order(readings)
     and (every reading in readings {
@@ -331,7 +335,7 @@ spec fn has_value(reading: Reading) -> Bool {
 // A list shows just those records under its prefix to which a `get` in its place would give a
 // value, each once and in order.
 pub proof fn list_shows_what_gets_would(listing: Listing, earlier: [Operation], replica: Replica) {
-  require is_right(listing, earlier, replica)
+  require reads_what_gets_would(listing, earlier, replica)
 
   claim is_in_order(listing.shown())
   claim every reading in listing.shown() { reading == reading_for(reading.key, earlier, replica) }
@@ -355,7 +359,7 @@ pub spec fn answers_all(answers: [Answer], operations: [Operation], replica: Rep
   answers_all(answers[..answers.size - 1], earlier, replica) and match (operation, answer) {
     (:get(key), :get(reading)) => reading == reading_for(key, earlier, replica)
     (:list(prefix), :list(listing)) =>
-      listing.prefix == prefix and is_right(listing, earlier, replica)
+      listing.prefix == prefix and reads_what_gets_would(listing, earlier, replica)
     else => false
   }
 }
