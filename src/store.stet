@@ -264,7 +264,7 @@ pub fn Store.execute(edit self, transaction: Transaction, index: CopyIndex, now:
   // one of those isn't as expected, and then it writes nothing.
   claim if succeeds {
     result.checked.size == transaction.checks.size and every at, check in transaction.checks {
-      reading = result.checked[at]
+      reading = result.checked[at].reading
       reading.key == check.key and match reading.found {
         :nothing => (old self).ends_up_with(check.key, none)
         :stored(version) => (old self).ends_up_with(check.key, version)

@@ -18,8 +18,10 @@ pub data Transaction { session: Text, checks: List<Check> = [], operations: List
 // `own` is what the same transaction wrote a moment before.
 pub type Found = nothing | stored(Version) | own(Value)
 
-// `unmet` is what was expected instead, if this is a check that failed.
-pub data Reading { key: Text, found: Found, unmet: Expectation? = none }
+pub data Reading { key: Text, found: Found }
+
+// What a check read. `unmet` is what it expected instead, if it failed.
+pub data Checked { reading: Reading, unmet: Expectation? }
 
 // What a `list` read, in order of key. That includes the deleted records, since a session that's
 // told that one is gone mustn't be shown it again by a copy that's behind.
@@ -28,9 +30,9 @@ pub data Listing { prefix: Text, readings: List<Reading> }
 pub type Answer = get(Reading) | list(Listing)
 
 // `commit` is none if the transaction only reads, or is refused.
-pub data Outcome { checked: List<Reading>, answers: List<Answer>, commit: Commit?, token: Token }
+pub data Outcome { checked: List<Checked>, answers: List<Answer>, commit: Commit?, token: Token }
 
-pub fn Outcome.is_refused(self) -> Bool { @checked.any(reading => reading.unmet is not none) }
+pub fn Outcome.is_refused(self) -> Bool { @checked.any(check => check.unmet is not none) }
 
 // Returns the records that the session is shown.
 pub fn Listing.shown(self) -> List<Reading> {
@@ -105,54 +107,13 @@ pub fn Transaction.run(
     every _, earlier in replica.commits { commit.stamp.is_later_than(earlier.stamp) }
   }
 
-  var seen = copy token, checked = List<Reading>()
-  for at, check in @checks {
-    invariant checked.size == at
-      and every done, earlier in @checks[..at] { answers_check(checked[done], earlier, replica) }
-    invariant tracks_all(checked, replica, seen)
-    invariant every enough: Token {
-      if enough.covers(token) and tracks_all(checked, replica, enough) { enough.covers(seen) }
-    }
-
-    invariant seen.covers(token) and replica.applied.covers(seen)
-
-    reading = check.run(replica)
-    if reading.found is :stored(version) { seen.include(version.stamp.id) }
-    checked.push(reading)
+  checked = @checks.map(check => check.run(replica))
+  if checked.any(check => check.unmet is not none) {
+    return Outcome { checked, answers: [], commit: none, token: with_reads(token, checked, []) }
   }
 
-  if checked.any(reading => reading.unmet is not none) {
-    return Outcome { checked, answers: [], commit: none, token: seen }
-  }
-
-  var answers = List<Answer>(), writes = Map<Text, Value>()
-  for at, operation in @operations {
-    invariant answers_all(answers, @operations[..at], replica)
-    invariant every key: Text { writes.get(key) == last_own_write(@operations[..at], key) }
-    invariant writes.is_empty() == every done in @operations[..at] { done is :get(_) | :list(_) }
-    invariant every enough: Token {
-      if enough.covers(token) and tracks_all(checked + readings_in(answers), replica, enough) {
-        enough.covers(seen)
-      }
-    }
-
-    invariant seen.covers(token) and replica.applied.covers(seen)
-
-    match operation {
-      :write(key, value) => writes[key] = value
-      :get(key) => {
-        found = look_up(key, writes, replica)
-        if found is :stored(version) { seen.include(version.stamp.id) }
-        answers.push(:get(Reading { key, found }))
-      }
-      :list(prefix) => {
-        listing = list(prefix, writes, replica)
-        listing.add_to(edit seen)
-        answers.push(:list(listing))
-      }
-    }
-  }
-
+  (answers, writes) = run_operations(@operations, replica)
+  var seen = with_reads(token, checked, answers)
   if writes.is_empty() {
     return Outcome { checked, answers, commit: none, token: seen }
   }
@@ -163,7 +124,7 @@ pub fn Transaction.run(
   Outcome { checked, answers, commit, token: seen }
 }
 
-fn Check.run(self, replica: Replica) -> Reading {
+fn Check.run(self, replica: Replica) -> Checked {
   found = look_up(@key, Map(), replica)
   passes = match @expected {
     none => true
@@ -171,7 +132,33 @@ fn Check.run(self, replica: Replica) -> Reading {
     some(:absent) => found is :nothing | :stored(Version { value: :deleted, .. })
   }
 
-  Reading { key: @key, found, unmet: if passes { none } else { @expected } }
+  Checked { reading: Reading { key: @key, found }, unmet: if passes { none } else { @expected } }
+}
+
+// Returns an answer to each `get` and `list`, and the last value that's written to each record.
+fn run_operations(operations: [Operation], replica: Replica) -> (List<Answer>, Map<Text, Value>) {
+  claim answers_all(result.0, operations, replica)
+  claim every key: Text { result.1.get(key) == last_own_write(operations, key) }
+  claim result.1.is_empty() == every operation in operations { operation is :get(_) | :list(_) }
+
+  // Each reading is what the copy shows, so the copy has the commit that it came from.
+  claim tracks_all(readings_in(result.0), replica, replica.applied)
+
+  var answers = List<Answer>(), writes = Map<Text, Value>()
+  for at, operation in operations {
+    invariant answers_all(answers, operations[..at], replica)
+    invariant every key: Text { writes.get(key) == last_own_write(operations[..at], key) }
+    invariant writes.is_empty() == every done in operations[..at] { done is :get(_) | :list(_) }
+    invariant tracks_all(readings_in(answers), replica, replica.applied)
+
+    match operation {
+      :write(key, value) => writes[key] = value
+      :get(key) => answers.push(:get(Reading { key, found: look_up(key, writes, replica) }))
+      :list(prefix) => answers.push(:list(list(prefix, writes, replica)))
+    }
+  }
+
+  (answers, writes)
 }
 
 fn look_up(key: Str, writes: Map<Text, Value>, replica: Replica) -> Found {
@@ -236,15 +223,45 @@ fn keys_under(prefix: Str, writes: Map<Text, Value>, replica: Replica) -> List<T
   keys
 }
 
-// Gives the token each commit that the list read from, and nothing else.
-fn Listing.add_to(self, edit token: Token) {
-  claim token.covers(old token) and has_all_read(token, @readings)
-  claim every enough: Token {
-    if enough.covers(old token) and has_all_read(enough, @readings) { enough.covers(token) }
+// Returns the token with each commit that a check, a `get` or a `list` read from, and nothing else.
+fn with_reads(take token: Token, checked: [Checked], answers: [Answer]) -> Token {
+  claim gains_just(old token, result, all_read(checked, answers))
+
+  for at, check in checked {
+    invariant gains_just(old token, token, all_read(checked[..at], []))
+
+    check.reading.add_to(edit token)
   }
 
-  for reading in @readings {
-    if reading.found is :stored(version) { token.include(version.stamp.id) }
+  for at, answer in answers {
+    invariant gains_just(old token, token, all_read(checked, answers[..at]))
+
+    match answer {
+      :get(reading) => reading.add_to(edit token)
+      :list(listing) => for done, reading in listing.readings {
+        invariant gains_just(
+          old token,
+          token,
+          all_read(checked, answers[..at]) + listing.readings[..done],
+        )
+
+        reading.add_to(edit token)
+      }
+    }
+  }
+
+  token
+}
+
+// This is the one place where a read joins a token. The transaction's own write has no commit yet.
+fn Reading.add_to(self, edit token: Token) {
+  if @found is :stored(version) { token.include(version.stamp.id) }
+}
+
+// Says that `after` is the smallest token that has `before` and all that these readings came from.
+spec fn gains_just(before: Token, after: Token, readings: [Reading]) -> Bool {
+  after.covers(before) and has_all_read(after, readings) and every enough: Token {
+    if enough.covers(before) and has_all_read(enough, readings) { enough.covers(after) }
   }
 }
 
@@ -264,13 +281,14 @@ pub spec fn is_met(check: Check, version: Version?) -> Bool {
   }
 }
 
-// Says that a reading is what the copy shows of the checked record, and is marked just if it fails.
-pub spec fn answers_check(reading: Reading, check: Check, replica: Replica) -> Bool {
+// Says that a check read what the copy shows of its record, and is marked just if it fails.
+pub spec fn answers_check(checked: Checked, check: Check, replica: Replica) -> Bool {
+  reading = checked.reading
   version = replica.records.get(check.key)
   reading.key == check.key
     and reading.found
       == (if version is some(stored) { Found.stored(stored) } else { Found.nothing })
-    and reading.unmet == if is_met(check, version) { none } else { check.expected }
+    and checked.unmet == if is_met(check, version) { none } else { check.expected }
 }
 
 // Returns the last value that these operations write to the record, if they write any.
@@ -373,7 +391,11 @@ spec fn misses_nothing(answer: Answer, replica: Replica) -> Bool {
 
 // Returns all that was read, by checks, gets and lists. That includes the deletions that a list
 // doesn't show.
-pub spec fn Outcome.readings(self) -> [Reading] { @checked + readings_in(@answers) }
+pub spec fn Outcome.readings(self) -> [Reading] { all_read(@checked, @answers) }
+
+spec fn all_read(checked: [Checked], answers: [Answer]) -> [Reading] {
+  checked.map(check => check.reading) + readings_in(answers)
+}
 
 pub spec fn readings_in(answers: [Answer]) -> [Reading] {
   claim every answer in answers {

@@ -108,10 +108,10 @@ pub fn Transcript.session_served(self, session: Str, index: CopyIndex) {
 // Transactions and tokens
 
 pub fn Transcript.transaction_ran(self, session: Str, outcome: Outcome) {
-  for reading in outcome.checked {
-    @say_reading(reading)
-    if reading.unmet is some(expected) {
-      @say("{script.spell(reading.key)} was expected to be {expectation_text(expected)}")
+  for check in outcome.checked {
+    @say_reading(check.reading)
+    if check.unmet is some(expected) {
+      @say("{script.spell(check.reading.key)} was expected to be {expectation_text(expected)}")
     }
   }
 
