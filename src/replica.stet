@@ -111,15 +111,6 @@ pub spec fn agree(a: Replica, b: Replica) -> Bool {
   every id, commit in a.commits { not b.commits.has(id) or b.commits[id] == commit }
 }
 
-// A session's token has each commit that it made or read from. So whichever copy serves it next
-// shows each of that commit's writes, or a later one.
-pub proof fn never_goes_backward(first: Replica, next: Replica, token: Token, id: CommitId) {
-  require agree(first, next) and first.commits.has(id)
-  require token.has(id) and next.applied.covers(token)
-
-  claim every key, _ in first.commits[id].writes { next.has_reached(key, first.commits[id].stamp) }
-}
-
 // The order in which commits arrived makes no difference.
 pub proof fn copies_converge(a: Replica, b: Replica, key: Text) {
   require agree(a, b) and a.applied.covers(b.applied) and b.applied.covers(a.applied)

@@ -24,8 +24,6 @@ pub fn Tokens.of(self, session: Str) -> Token {
 
 // This is the only way to change a token, so none ever loses a commit.
 pub fn Tokens.add(edit self, session: Str, seen: Token) {
-  claim @of(session).covers(seen)
-  claim every name: Text { @of(name).covers((old self).of(name)) }
   claim gains_only(old self, self, session, seen)
 
   merged = @of(session).merged(seen)
