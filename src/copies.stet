@@ -29,7 +29,7 @@ pub fn Copies.ids_text(self, ids: [CommitId]) -> Text {
   if ids.is_empty() { "nothing" } else { ids.map(id => @id_text(id)).join(",") }
 }
 
-pub fn Copies.token_text(self, token: Token) -> Text { @ids_text(token.beyond(Token.empty())) }
+pub fn Copies.token_text(self, token: Token) -> Text { @ids_text(token.latest_ids()) }
 
 test "a token is spelled as the latest commit that it has from each copy" {
   copies = Copies { names: ["east", "west", "north"] }

@@ -46,7 +46,7 @@ pub fn recover(path: Path, copy_count: Size) -> Recovered {
   var tokens = Tokens { by_session: Map() }
   ending = log_file.replay(path, record => {
     entry = json.decode_saved<Entry>(record) catch _ { return false }
-    if entry.token.beyond(Token.empty()).any(id => id.origin >= copy_count) { return false }
+    if entry.token.latest_ids().any(id => id.origin >= copy_count) { return false }
     tokens.add(entry.session, entry.token)
     true
   })

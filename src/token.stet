@@ -40,6 +40,9 @@ pub fn Token.beyond(self, other: Token) -> List<CommitId> {
   ids
 }
 
+// Returns the latest commit that the token has from each origin. Those stand for all the rest.
+pub fn Token.latest_ids(self) -> List<CommitId> { @beyond(Token.empty()) }
+
 // Returns whether the token has every commit that `other` has.
 pub fn Token.covers(self, other: Token) -> Bool {
   claim result == every origin: CopyIndex { @count(origin) >= other.count(origin) }

@@ -32,7 +32,7 @@ test "a token gains what was read, even a deletion, and not all that the copy ha
 
   outcome = run_new_session(edit replica, [:get("plan"), :get("missing")], 3)
   expect outcome.commit is none
-  expect outcome.token.beyond(Token.empty()) == [first_commit]
+  expect outcome.token.latest_ids() == [first_commit]
 }
 
 test "a commit depends on a read that comes after its write" {
@@ -73,5 +73,5 @@ test "a list reads a deletion under its prefix without showing it, and nothing o
 
   outcome = run_new_session(edit replica, [:list("ann/")], 3)
   expect keys_shown(outcome).is_empty() and outcome.commit is none
-  expect outcome.token.beyond(Token.empty()) == [first_commit]
+  expect outcome.token.latest_ids() == [first_commit]
 }
