@@ -4,7 +4,7 @@ import io
 import ./commit { OutOfTime, Time, time_after }
 import ./log_file { Damaged, InUse }
 import ./network { Link, Network }
-import ./routing { Decision, Placement }
+import ./routing { Choice, Placement }
 import ./script { Line, Request, Step }
 import ./store { ForeignToken, Store }
 import ./token { CommitId, CopyIndex, Token }
@@ -185,71 +185,68 @@ fn Engine.take_request(edit self, request: Request) {
   @advance_to(time_after(@now, 1))
 
   transaction = request.transaction
-  @explain_needs(transaction)
-  match @find_copy(request) {
-    some(index) => @serve(transaction, index)
+  seen = @token_of(transaction.session)
+  @explain_needs(transaction, seen)
+  match @find_copy(request, seen) {
+    some(index) => @serve(transaction, seen, index)
     none => @tell().session_declined(transaction.session)
   }
 }
 
 // Says what a copy has to have caught up with.
-fn Engine.explain_needs(self, transaction: Transaction) {
-  @tell().session_has_seen(transaction.session, @token_of(transaction.session))
+fn Engine.explain_needs(self, transaction: Transaction, seen: Token) {
+  @tell().session_has_seen(transaction.session, seen)
   for key in transaction.checked_keys() { @tell().last_write_found(key, @store.last_write(key)) }
 }
 
 // Returns the copy that serves a request, as soon as one can, or none if its patience runs out.
-fn Engine.find_copy(edit self, request: Request) -> CopyIndex? {
+fn Engine.find_copy(edit self, request: Request, seen: Token) -> CopyIndex? {
+  proved require seen.covers(@token_of(request.transaction.session))
+
   claim if succeeds and result is some(index) { @store.can_run(request.transaction, index) }
 
   // Nothing is committed or read while the session waits, so what it needs stays the same.
   Request { transaction, placement, patience } = request
-  needed = @token_of(transaction.session).merged(@store.needed_for(transaction.checks))
+  needed = seen.merged(@store.needed_for(transaction.checks))
 
-  var decision = @decide_and_explain(needed, placement, @now + patience)
-  if decision is :wait {
+  var choice = routing.decide(@store.statuses(), needed, placement, @now, @now + patience)
+  @tell().copies_passed_over(choice.passed_over, @store.slots, needed)
+  if choice.decision is :wait {
     deadline = time_after(@now, patience)
     @tell().session_waits(transaction.session, deadline)
-    @wait_for(needed, placement, deadline)
-    decision = @decide_and_explain(needed, placement, deadline)
+    choice = @wait_for(needed, placement, deadline)
+    @tell().copies_passed_over(choice.passed_over, @store.slots, needed)
   }
 
-  if decision is :serve(index) { index } else { none }
+  if choice.decision is :serve(index) { index } else { none }
 }
 
-fn Engine.decide_and_explain(self, needed: Token, placement: Placement, deadline: Int) -> Decision {
-  claim if result is :serve(index) {
+// Lets commits arrive until a copy that the session may use has `needed`, or until the deadline.
+fn Engine.wait_for(edit self, needed: Token, placement: Placement, deadline: Time) -> Choice {
+  claim every id: CommitId { @store.commit(id) == (old @store).commit(id) }
+  claim identical(@store.sessions.tokens, old @store.sessions.tokens)
+  claim if succeeds and result.decision is :serve(index) {
     index < @store.slots.size
       and @store.slots[index] is :up(up)
       and up.replica.applied.covers(needed)
   }
 
-  statuses = @store.statuses()
-  decision = routing.decide(statuses, needed, placement, @now, deadline)
-  @tell().copies_passed_over(statuses, needed, placement, decision)
-  decision
-}
-
-// Lets commits arrive until a copy that the session may use has `needed`, or until the deadline.
-fn Engine.wait_for(edit self, needed: Token, placement: Placement, deadline: Time) {
-  claim every id: CommitId { @store.commit(id) == (old @store).commit(id) }
-  claim identical(@store.sessions.tokens, old @store.sessions.tokens)
-
   loop {
     @advance_to(min(@network.next_due() else deadline, deadline))
-    if routing.decide(@store.statuses(), needed, placement, @now, deadline) is not :wait { return }
+    choice = routing.decide(@store.statuses(), needed, placement, @now, deadline)
+    if choice.decision is not :wait { return choice }
   }
 }
 
-fn Engine.serve(edit self, transaction: Transaction, index: CopyIndex) {
+// `seen` is the session's token so far.
+fn Engine.serve(edit self, transaction: Transaction, seen: Token, index: CopyIndex) {
   proved require @store.can_run(transaction, index)
 
   session = transaction.session
   @tell().session_served(session, index)
 
-  before = @token_of(session)
   outcome = @store.execute(transaction, index, @now)
   @tell().transaction_ran(session, outcome)
-  if not before.covers(outcome.token) { @tell().token_is_now(session, @token_of(session)) }
+  if not seen.covers(outcome.token) { @tell().token_is_now(session, @token_of(session)) }
   if outcome.commit is some(commit) { @broadcast(commit.stamp.id) }
 }

@@ -10,15 +10,8 @@ pub type Status = up(applied: Token) | down
 
 pub type Decision = serve(CopyIndex) | wait | decline
 
-// Returns the copies that may be used, in the order that they're tried.
-pub fn Placement.order_tried(self, copy_count: Size) -> List<CopyIndex> {
-  every_copy = List.filled_by(copy_count, index => CopyIndex(index))
-  match self {
-    :anywhere => every_copy
-    :prefer(first) => [first] + every_copy.filter(index => index != first)
-    :only(index) => [index]
-  }
-}
+// `passed_over` has each copy that was tried and wouldn't do, in the order tried.
+pub data Choice { decision: Decision, passed_over: List<CopyIndex> }
 
 fn Status.can_serve(self, token: Token) -> Bool { self is :up(applied) and applied.covers(token) }
 
@@ -31,24 +24,24 @@ pub fn decide(
   placement: Placement,
   now: Time,
   deadline: Int,
-) -> Decision {
+) -> Choice {
   require if placement is :prefer(index) | :only(index) { index < statuses.size }
 
   // A session is never served by a copy that's down, that's behind it or that it ruled out.
-  claim if result is :serve(index) {
+  claim if result.decision is :serve(index) {
     index < statuses.size and statuses[index] is :up(applied) and applied.covers(token)
   }
 
-  claim if result is :serve(index) and placement is :only(required) { index == required }
+  claim if result.decision is :serve(index) and placement is :only(required) { index == required }
 
   // It gets the copy that it prefers if that will do, and is never refused one that would.
   claim if placement is :prefer(index)
       and statuses[index] is :up(applied)
       and applied.covers(token) {
-    result == :serve(index)
+    result.decision == :serve(index)
   }
 
-  claim if result is not :serve(_) {
+  claim if result.decision is not :serve(_) {
     every index, status in statuses {
       if status is :up(applied) and applied.covers(token) {
         placement is :only(required) and required != index
@@ -57,18 +50,31 @@ pub fn decide(
   }
 
   // Any other copy that serves it is the first that will do.
-  claim if result is :serve(index) and placement != :prefer(index) and placement is not :only(_) {
+  claim if result.decision is :serve(index)
+      and placement != :prefer(index)
+      and placement is not :only(_) {
     every status in statuses[..index] {
       if status is :up(applied) { not applied.covers(token) }
     }
   }
 
   // It waits until its deadline, and no longer.
-  claim if result is not :serve(_) { (result is :wait) == (now < deadline) }
+  claim if result.decision is not :serve(_) { (result.decision is :wait) == (now < deadline) }
 
-  for index in placement.order_tried(statuses.size) {
-    if statuses[index].can_serve(token) { return :serve(index) }
+  // A copy that's named is tried first.
+  var passed_over = List<CopyIndex>()
+  if placement is :prefer(index) | :only(index) {
+    if statuses[index].can_serve(token) { return Choice { decision: :serve(index), passed_over } }
+    passed_over.push(index)
   }
 
-  if now < deadline { :wait } else { :decline }
+  if placement is not :only(_) {
+    for index, status in statuses {
+      if placement == :prefer(index) { continue }
+      if status.can_serve(token) { return Choice { decision: :serve(index), passed_over } }
+      passed_over.push(index)
+    }
+  }
+
+  Choice { decision: if now < deadline { :wait } else { :decline }, passed_over }
 }

@@ -8,7 +8,6 @@ import ./mending { Loss }
 import ./network { Link }
 import ./node { Arrival }
 import ./replica { Version }
-import ./routing { Decision, Placement, Status }
 import ./script { Line }
 import ./store { DroppedLine, Slot }
 import ./token { CommitId, CommitNumber, CopyIndex, Token }
@@ -75,20 +74,15 @@ pub fn Transcript.last_write_found(self, key: Str, last: Stamp?) {
   @say("{script.spell(key)} was last written by {@copies.id_text(stamp.id)}")
 }
 
-// Says what's wrong with each copy that was tried before the decision was reached.
-pub fn Transcript.copies_passed_over(
-  self,
-  statuses: [Status],
-  needed: Token,
-  placement: Placement,
-  decision: Decision,
-) {
-  for index in placement.order_tried(statuses.size) {
-    if decision == :serve(index) { break }
-    match statuses[index] {
-      :down => @say("{@name(index)} is down")
-      :up(applied) =>
-        @say("{@name(index)} is behind: it lacks {@copies.ids_text(needed.beyond(applied))}")
+// Says why each of these copies won't do for a session that needs `needed`.
+pub fn Transcript.copies_passed_over(self, indexes: [CopyIndex], slots: [Slot], needed: Token) {
+  for index in indexes {
+    match slots[index] {
+      :down(_) => @say("{@name(index)} is down")
+      :up(up) => {
+        lacks = @copies.ids_text(needed.beyond(up.replica.applied))
+        @say("{@name(index)} is behind: it lacks {lacks}")
+      }
     }
   }
 }
