@@ -33,7 +33,6 @@ These are the ones that neither SPEC.md nor README.md gives.
 
 Sessions
 - A session begins, having seen nothing, when its name is first used. It can't have a step's name.
-- A session outlasts a run. The store keeps its token under its name.
 - A check counts as a read, for the token and for what the commit depends on. Reading a record that the
   transaction has already set or deleted adds nothing to either, even in a list. Nor does waiting or being
   declined, whichever last writes the transaction named.
