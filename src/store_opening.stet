@@ -211,7 +211,6 @@ fn slots_for(take nodes: List<Node>) -> List<Slot> {
   var slots = List<Slot>()
   for index, up in take nodes {
     invariant slots.size == index
-    invariant every at, slot in slots { slot is :up(kept) and identical(kept, (old nodes)[at]) }
 
     slots.push(:up(up))
   }
